@@ -1,0 +1,25 @@
+test "punctuation and case are dropped" {
+  expect split("The cat sat.\r\n\"Run, Sam!\"") == ["the", "cat", "sat", "run", "sam"]
+}
+
+test "hyphens and dashes part words" {
+  expect split("hot-dog—yum…yes") == ["hot", "dog", "yum", "yes"]
+}
+
+test "an apostrophe is kept only inside a word" {
+  expect split("‘Don’t,’ said Sam's 'pals'") == ["don't", "said", "sam's", "pals"]
+}
+
+test "a numeral is a word" {
+  expect split("3 pigs, 2nd try") == ["3", "pigs", "2nd", "try"]
+}
+
+test "typesetting doesn't change a word" {
+  expect split("\u{feff}ﬁsh rab\u{ad}bit\u{a0}CAFE\u{301}") == ["fish", "rabbit", "café"]
+}
+
+test "a text may have no words" { expect split(each("", " \n", "... '' --")).is_empty() }
+
+test "words are never empty, and hold no spaces" (text: Text) {
+  for word in split(text) { expect unicode.words(word) == [word[..]] }
+}
