@@ -1,0 +1,60 @@
+// The tutor's letter-to-sound patterns, whether or not they've been taught yet.
+import unicode
+import ./sound { Sound }
+import ./source { Line }
+import ./words
+
+// Letters that stand together, such as the sh in ship. Patterns that share a name are taught
+// together.
+pub data Pattern { name: Text, letters: Text, sounds: List<Sound> } where letters.size > 0
+
+// Letters that stand on both sides of another pattern, such as the a and e in cake.
+pub data SplitPattern { name: Text, before: Text, after: Text, sounds: List<Sound> }
+
+// Letters that are added to a whole word, such as the ed in jumped.
+pub data Ending { name: Text, letters: Text, sounds: List<Sound> }
+  where letters.size > 0 and sounds.size > 0
+
+pub data Patterns {
+  plain: List<Pattern> = [],
+  split: List<SplitPattern> = [],
+  endings: List<Ending> = [],
+}
+
+// Reads lines such as "sh sh SH", "long-a a_e EY", "-ed -ed IH D" and "final-e e silent".
+pub fn Patterns.parse(file: Str) -> Patterns {
+  var patterns = Patterns {}
+  for line in source.lines(file) { patterns.add_line(line) }
+  patterns
+}
+
+fn Patterns.add_line(edit self, line: Line) {
+  fields = unicode.words(line.text)
+  [name, written, _, ..] = fields else fail line.error(:incomplete_pattern)
+  spelling = Spelling.parse(words.normalize(written)) else fail line.error(:bad_spelling(written))
+
+  symbols = fields[2..]
+  is_silent = symbols.has("silent")
+  if is_silent and (symbols.size > 1 or spelling is not :plain(_)) {
+    fail line.error(:misplaced_silent)
+  }
+
+  sounds: List<Sound> = if is_silent { [] } else { symbols.map(sound.parse) }
+  match spelling {
+    :plain(letters) => @plain.push_unique(Pattern { name, letters, sounds })
+    :split(before, after) => @split.push_unique(SplitPattern { name, before, after, sounds })
+    :ending(letters) => @endings.push_unique(Ending { name, letters, sounds })
+  }
+}
+
+type Spelling = plain(Text) | split(Text, Text) | ending(Text)
+
+fn Spelling.parse(text: Str) -> Spelling? {
+  if is_letters(text) { return :plain(text) }
+  if text.strip_prefix("-") is some(letters) and is_letters(letters) { return :ending(letters) }
+
+  (before, some(after)) = text.cut('_') else return none
+  if is_letters(before) and is_letters(after) { :split(before, after) } else { none }
+}
+
+fn is_letters(text: Str) -> Bool { not text.is_empty() and text.chars.all(words.is_word_char) }

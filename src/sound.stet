@@ -1,0 +1,12 @@
+// One speech sound, in whatever notation the tutor's files share, such as ARPAbet's AE or IPA's æ.
+pub type Sound = Text
+
+// Drops ARPAbet's stress digit, since a pattern makes its sound in any syllable.
+pub fn parse(symbol: Str) -> Sound {
+  has_stress = symbol.size > 1 and symbol[symbol.size - 1] is '0'..='2'
+  if has_stress { symbol.first_bytes(symbol.size - 1) } else { symbol }
+}
+
+test "only a stress digit is dropped" {
+  expect ["AH0", "EY1", "OW2", "K", "æ", "2"].map(parse) == ["AH", "EY", "OW", "K", "æ", "2"]
+}

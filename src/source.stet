@@ -1,0 +1,34 @@
+// What the tutor's files have in common: lines, comments, and how a mistake is reported.
+import unicode
+
+pub data Line { number: Int, text: Str }
+pub data BadLine { number: Int, problem: Problem }
+
+pub type Problem = incomplete_pattern | bad_spelling(Text) | misplaced_silent
+
+pub fn Problem.message(self) -> Text {
+  match self {
+    :incomplete_pattern => "expected a name, a spelling and its sounds, as in: long-a a_e EY"
+    :bad_spelling(spelling) => "{spelling} isn't a spelling such as sh, a_e or -ed"
+    :misplaced_silent => "silent has to stand alone, and can't be an ending or a split pattern"
+  }
+}
+
+pub fn Line.error(self, take problem: Problem) -> BadLine { BadLine { number: @number, problem } }
+
+// Returns the lines that have something in them, without the comments, which begin with #.
+pub fn lines(file: Str) -> List<Line> {
+  var found = List<Line>()
+  for index, line in file.trim_prefix("\u{feff}").lines() {
+    (before_comment, _) = line.cut('#')
+    text = unicode.trim(before_comment)
+    if not text.is_empty() { found.push(Line { number: index + 1, text }) }
+  }
+
+  found
+}
+
+test "comments and blank lines are skipped, and still numbered" {
+  expect lines("\u{feff}a b\r\n\n# note\n  c # note")
+    == [Line { number: 1, text: "a b" }, Line { number: 4, text: "c" }]
+}
