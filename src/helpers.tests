@@ -1,0 +1,3 @@
+import ./sound { Sound }
+
+pub fn said(sounds: Str) -> List<Sound> { sounds.words().map(sound.parse) }
