@@ -1,0 +1,157 @@
+// Aligns a word's letters with its sounds.
+//
+// A word can have exponentially many alignments, so they're kept as a graph, in which each path
+// from the word's start to its end is one. The graph is built from all of the patterns, and doesn't
+// depend on what has been taught, so one chart serves for every lesson that's tried.
+import ./patterns { Patterns }
+import ./piece { Piece, first_pieces, is_made_from, letters_of, sounds_of }
+import ./sound { Sound }
+
+// How many bytes of the spelling, and how many sounds, have been accounted for.
+data Position { byte: Size, sound: Size }
+
+data Step { from: Position, to: Position, piece: Frozen<Piece> }
+
+// The steps are in the order of the letters at which they begin.
+pub type Chart { pub readonly letters: Text, pub readonly sounds: List<Sound>, steps: List<Step> }
+  claim every step in @steps { covers(step, @letters.bytes, @sounds) }
+
+// `untaught_count` is how many times the pieces use a pattern that hasn't been taught.
+pub data Alignment { pieces: List<Frozen<Piece>>, untaught_count: Size }
+
+spec fn covers(step: Step, letters: [u8], sounds: [Sound]) -> Bool {
+  step.from.byte <= step.to.byte <= letters.size
+    and step.from.sound <= step.to.sound <= sounds.size
+    and letters[step.from.byte..step.to.byte] == letters_of(step.piece)
+    and sounds[step.from.sound..step.to.sound] == sounds_of(step.piece)
+}
+
+// The pieces, in order, have exactly these letters and exactly these sounds.
+pub spec fn Alignment.accounts_for(self, letters: [u8], sounds: [Sound]) -> Bool {
+  @pieces.flat_map(piece => letters_of(piece)) == letters
+    and @pieces.flat_map(piece => sounds_of(piece)) == sounds
+}
+
+pub spec fn Alignment.is_taught(self, taught: Set<Text>) -> Bool {
+  every piece in @pieces { piece.untaught_count(taught) == 0 }
+}
+
+pub spec fn Chart.uses_only(self, patterns: Patterns) -> Bool {
+  every step in @steps { is_made_from(step.piece, patterns) }
+}
+
+pub spec fn Chart.has_taught_path(self, taught: Set<Text>) -> Bool {
+  leads(@steps, start, @end(), taught)
+}
+
+// Some of the steps, taken in order and all taught, lead from one position to the other.
+spec fn leads(steps: [Step], from: Position, to: Position, taught: Set<Text>) -> Bool {
+  first = steps.first() else return from == to
+  can_take = first.from == from and first.piece.untaught_count(taught) == 0
+  leads(steps[1..], from, to, taught) or (can_take and leads(steps[1..], first.to, to, taught))
+}
+
+const start = Position { byte: 0, sound: 0 }
+
+fn Chart.end(self) -> Position { Position { byte: @letters.size, sound: @sounds.size } }
+
+pub fn Chart.new(patterns: Patterns, letters: Str, sounds: [Sound]) -> Chart {
+  claim result.letters == letters and result.sounds == sounds
+  claim result.uses_only(patterns)
+
+  // For each place in the spelling, this has the positions there that some path has reached.
+  var reached = List.filled(letters.size + 1, List<Position>())
+  reached[0].push(start)
+
+  var steps = List<Step>()
+  for byte in 0..letters.size {
+    invariant are_valid(steps, patterns, letters.bytes, sounds)
+
+    next_steps = reached[byte].flat_map(from => steps_from(from, patterns, letters, sounds))
+    for step in next_steps { reached[step.to.byte].push_unique(step.to) }
+    steps.append(next_steps)
+  }
+
+  Chart { letters, sounds, steps }
+}
+
+spec fn are_valid(steps: [Step], patterns: Patterns, letters: [u8], sounds: [Sound]) -> Bool {
+  every step in steps {
+    covers(step, letters, sounds) and is_made_from(step.piece, patterns)
+  }
+}
+
+fn steps_from(from: Position, patterns: Patterns, letters: [u8], sounds: [Sound]) -> List<Step> {
+  claim are_valid(result, patterns, letters, sounds)
+
+  first_pieces(patterns, letters[from.byte..], sounds[from.sound..]).map(piece => Step {
+    from,
+    to: Position { byte: from.byte + piece.byte_count(), sound: from.sound + piece.sound_count() },
+    piece: Frozen.of(piece),
+  })
+}
+
+// Returns the alignment that leans least on untaught patterns, or none if there's no alignment.
+// Between two that tie, it prefers a split pattern, and then the pattern that's listed first.
+pub fn Chart.align(self, taught: Set<Text>) -> Alignment? {
+  claim @has_taught_path(taught) == (result is some(found) and found.untaught_count == 0)
+  claim if result is some(found) {
+    found.accounts_for(@letters.bytes, @sounds)
+      and (found.untaught_count == 0) == found.is_taught(taught)
+  }
+
+  claim every patterns: Patterns {
+    if result is some(found) and @uses_only(patterns) {
+      every piece in found.pieces { is_made_from(piece, patterns) }
+    }
+  }
+
+  // Working backward, this has the best alignment of the rest of the word from each position.
+  var best = Map<Position, Alignment>()
+  best[@end()] = Alignment { pieces: [], untaught_count: 0 }
+  for at, step in reverse @steps {
+    invariant every from: Position {
+      leads(@steps[at..], from, @end(), taught)
+        == (best.get(from) is some(rest) and rest.untaught_count == 0)
+    }
+
+    invariant every from: Position {
+      if best.get(from) is some(rest) { @finishes(from, rest, taught) }
+    }
+
+    rest = best.get(step.to) else continue
+    untaught_count = step.piece.untaught_count(taught) + rest.untaught_count
+    if best.get(step.from) is some(rival) and rival.untaught_count < untaught_count { continue }
+    best[step.from] = Alignment { pieces: [step.piece] + rest.pieces, untaught_count }
+  }
+
+  best.swap_remove(start)
+}
+
+spec fn Chart.finishes(self, from: Position, rest: Alignment, taught: Set<Text>) -> Bool {
+  from.byte <= @letters.size
+    and from.sound <= @sounds.size
+    and rest.accounts_for(@letters.bytes[from.byte..], @sounds[from.sound..])
+    and (rest.untaught_count == 0) == rest.is_taught(taught)
+    and every piece in rest.pieces {
+      any step in @steps { step.piece == piece }
+    }
+}
+
+pub proof fn teaching_keeps_paths(chart: Chart, taught: Set<Text>, more: Set<Text>) {
+  require more.has_all(taught)
+  claim if chart.has_taught_path(taught) { chart.has_taught_path(more) }
+
+  teaching_keeps_steps(chart.steps, start, chart.end(), taught, more)
+}
+
+proof fn teaching_keeps_steps(
+  steps: [Step],
+  from: Position,
+  to: Position,
+  taught: Set<Text>,
+  more: Set<Text>,
+) {
+  require more.has_all(taught)
+  claim if leads(steps, from, to, taught) { leads(steps, from, to, more) }
+}
