@@ -4,13 +4,14 @@ import unicode
 pub data Line { number: Int, text: Str }
 pub data BadLine { number: Int, problem: Problem }
 
-pub type Problem = incomplete_pattern | bad_spelling(Text) | misplaced_silent
+pub type Problem = incomplete_pattern | bad_spelling(Text) | misplaced_silent | incomplete_word
 
 pub fn Problem.message(self) -> Text {
   match self {
     :incomplete_pattern => "expected a name, a spelling and its sounds, as in: long-a a_e EY"
     :bad_spelling(spelling) => "{spelling} isn't a spelling such as sh, a_e or -ed"
     :misplaced_silent => "silent has to stand alone, and can't be an ending or a split pattern"
+    :incomplete_word => "expected a word and its sounds, as in: cake K EY K"
   }
 }
 

@@ -1,0 +1,42 @@
+// The tutor's word list, with each word's pronunciations.
+import unicode
+import ./sound { Sound }
+import ./source
+import ./words
+
+pub type Lexicon { by_spelling: Map<Text, List<List<Sound>>> }
+
+// Reads lines such as "cake K EY1 K". The CMU Pronouncing Dictionary's ";;;" comments, and its
+// "read(2)" for a second pronunciation, are accepted too.
+pub fn Lexicon.parse(file: Str) -> Lexicon {
+  var by_spelling = Map<Text, List<List<Sound>>>()
+  for line in source.lines(file) {
+    if line.text.starts_with(";;;") { continue }
+    fields = unicode.words(line.text)
+    [headword, _, ..] = fields else fail line.error(:incomplete_word)
+
+    spelling = words.normalize(without_number(headword))
+    by_spelling.get_or_insert(spelling, []).push_unique(fields[1..].map(sound.parse))
+  }
+
+  Lexicon { by_spelling }
+}
+
+fn without_number(headword: Str) -> Str {
+  (word, some(rest)) = headword.cut_last('(') else return headword
+  is_number = rest.strip_suffix(")") is some(digits) and digits.parse_digits(10) is not none
+  if is_number { word } else { headword }
+}
+
+// These take a spelling in the form that `words.normalize` gives it.
+pub fn Lexicon.has(self, spelling: Str) -> Bool { not @pronunciations(spelling).is_empty() }
+
+pub fn Lexicon.lists(self, spelling: Str, sounds: [Sound]) -> Bool {
+  @pronunciations(spelling).any(listed => listed == sounds)
+}
+
+pub fn Lexicon.pronunciations(self, spelling: Str) -> [List<Sound>] {
+  from self
+
+  @by_spelling.get(spelling) else []
+}
