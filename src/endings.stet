@@ -1,0 +1,146 @@
+// Takes the endings off a word, so that they can be checked apart from its base.
+import ./lexicon { Lexicon }
+import ./patterns { Ending }
+import ./sound { Sound }
+
+// The ways that an ending changes its base's spelling, as in hopped, hoping and cried. A lesson
+// teaches one by its label, as it does a pattern.
+pub table SpellingChange | label: Str {
+  doubling               | "doubling"
+  drop_e                 | "drop-e"
+  y_to_i                 | "y-to-i"
+}
+
+// An ending as it's joined to one word.
+pub data Suffix { ending: Ending, change: SpellingChange? }
+
+// A base word with its sounds, and the suffixes that follow it.
+pub data Breakdown { base: Text, sounds: List<Sound>, suffixes: List<Suffix> }
+
+// Returns the names of what a student needs for this suffix.
+pub fn Suffix.names(self) -> List<Text> {
+  if @change is some(change) { [change.label, @ending.name] } else { [@ending.name] }
+}
+
+// How a base is spelled once the suffixes have been added to it.
+pub spec fn spelled_with(base: [u8], suffixes: [Suffix]) -> [u8] {
+  first = suffixes.first() else return base
+  spelled_with(stem_of(base, first.change) + first.ending.letters.bytes, suffixes[1..])
+}
+
+pub spec fn said_with(base: [Sound], suffixes: [Suffix]) -> [Sound] {
+  base + suffixes.flat_map(suffix => suffix.ending.sounds)
+}
+
+spec fn stem_of(base: [u8], change: SpellingChange?) -> [u8] {
+  last = base.last() else return base
+  match change {
+    some(:doubling) => base + [last]
+    some(:drop_e) if last == 'e' => base[..base.size - 1]
+    some(:y_to_i) if last == 'y' => base[..base.size - 1] + ['i']
+    else => base
+  }
+}
+
+// The base is a listed word, and adding some of the endings to it gives exactly this word.
+pub spec fn Breakdown.explains(
+  self,
+  word: Str,
+  sounds: [Sound],
+  endings: [Ending],
+  lexicon: Lexicon,
+) -> Bool {
+  spelled_with(@base.bytes, @suffixes) == word.bytes
+    and said_with(@sounds, @suffixes) == sounds
+    and (@suffixes.is_empty() or lexicon.lists(@base, @sounds))
+    and every suffix in @suffixes { endings.has(suffix.ending) }
+}
+
+// Returns each way to see the word as a base and endings. Those with the most endings come first,
+// and the last is the word itself, with none.
+pub fn breakdowns(
+  word: Str,
+  sounds: [Sound],
+  endings: [Ending],
+  lexicon: Lexicon,
+) -> List<Breakdown> {
+  claim every breakdown in result { breakdown.explains(word, sounds, endings, lexicon) }
+
+  var found = List<Breakdown>()
+  var layer: List<Breakdown> = [Breakdown { base: word, sounds, suffixes: [] }]
+  while not layer.is_empty() {
+    invariant every breakdown in found { breakdown.explains(word, sounds, endings, lexicon) }
+    invariant every breakdown in layer { breakdown.explains(word, sounds, endings, lexicon) }
+
+    next_layer = layer.flat_map(breakdown => breakdown.shorter_bases(endings, lexicon))
+    found = layer + found
+    layer = next_layer
+  }
+
+  found
+}
+
+spec fn Breakdown.refines(self, other: Breakdown, endings: [Ending], lexicon: Lexicon) -> Bool {
+  spelled_with(@base.bytes, @suffixes) == spelled_with(other.base.bytes, other.suffixes)
+    and said_with(@sounds, @suffixes) == said_with(other.sounds, other.suffixes)
+    and lexicon.lists(@base, @sounds)
+    and every suffix in @suffixes { endings.has(suffix.ending) or other.suffixes.has(suffix) }
+}
+
+const changes: List<SpellingChange?> = [none, :doubling, :drop_e, :y_to_i]
+
+// Takes one more ending off. What's left has to be a listed word, or bring would be br + ing.
+fn Breakdown.shorter_bases(self, endings: [Ending], lexicon: Lexicon) -> List<Breakdown> {
+  claim every shorter in result { shorter.refines(self, endings, lexicon) }
+
+  var found = List<Breakdown>()
+  for ending in endings {
+    for change in changes {
+      shorter = @without(ending, change) else continue
+      if lexicon.lists(shorter.base, shorter.sounds) { found.push(shorter) }
+    }
+  }
+
+  found
+}
+
+fn Breakdown.without(self, ending: Ending, change: SpellingChange?) -> Breakdown? {
+  claim if result is some(shorter) {
+    shorter.suffixes == [Suffix { ending, change }] + @suffixes
+      and spelled_with(shorter.base.bytes, shorter.suffixes) == spelled_with(@base.bytes, @suffixes)
+      and said_with(shorter.sounds, shorter.suffixes) == said_with(@sounds, @suffixes)
+  }
+
+  stem = try @base.strip_suffix(ending.letters)
+  if not @sounds.ends_with(ending.sounds) { return none }
+
+  Breakdown {
+    base: try base_of(stem, ending, change),
+    sounds: @sounds[..@sounds.size - ending.sounds.size],
+    suffixes: [Suffix { ending, change }] + @suffixes,
+  }
+}
+
+// Undoes a spelling change, or returns none if it couldn't have made this stem before this ending.
+fn base_of(stem: Str, ending: Ending, change: SpellingChange?) -> Text? {
+  claim if result is some(base) { stem_of(base.bytes, change) == stem.bytes }
+
+  is_before_vowel = is_vowel(ending.letters[0])
+  match change {
+    none => stem
+    some(:doubling) => if is_before_vowel { try undoubled(stem) } else { none }
+    some(:drop_e) => if is_before_vowel { stem + "e" } else { none }
+    some(:y_to_i) => (try stem.strip_suffix("i")) + "y"
+  }
+}
+
+fn undoubled(stem: Str) -> Str? {
+  [.., before, last] = stem.bytes else return none
+  if before == last and last.is_letter() and not is_vowel(last) {
+    stem[..stem.size - 1]
+  } else {
+    none
+  }
+}
+
+fn is_vowel(letter: u8) -> Bool { letter is 'a' | 'e' | 'i' | 'o' | 'u' | 'y' }

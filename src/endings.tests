@@ -1,0 +1,61 @@
+import ./helpers { said }
+import ./patterns { Patterns }
+
+const ending_file = """
+  -s    -s    S
+  -s    -s    Z
+  -ed   -ed   T
+  -ed   -ed   D
+  -ed   -ed   IH D
+  -ing  -ing  IH NG
+  -er   -er   ER
+  -y    -y    IY
+  """
+
+const word_file = """
+  hop    HH AA P
+  hope   HH OW P
+  land   L AE N D
+  cry    K R AY
+  help   HH EH L P
+  helper HH EH L P ER
+  shine  SH AY N
+  do     D UW
+  """
+
+// Leaves out the last breakdown, which is the word itself.
+fn taken_apart(word: Str, sounds: Str) -> List<Text> {
+  var all =
+    breakdowns(word, said(sounds), Patterns.parse(ending_file).endings, Lexicon.parse(word_file))
+  expect all.pop() == Breakdown { base: word, sounds: said(sounds), suffixes: [] }
+  all.map(found => ([found.base] + found.suffixes.flat_map(suffix => suffix.names())).join(" "))
+}
+
+test "an ending comes off with any of its sounds" {
+  expect taken_apart("helped", "HH EH L P T") == ["help -ed"]
+  expect taken_apart("landed", "L AE N D IH D") == ["land -ed"]
+  expect taken_apart("hopes", "HH OW P S") == ["hope -s"]
+}
+
+test "a spelling change is undone and named" {
+  expect taken_apart("hopping", "HH AA P IH NG") == ["hop doubling -ing"]
+  expect taken_apart("hoping", "HH OW P IH NG") == ["hope drop-e -ing"]
+  expect taken_apart("shiny", "SH AY N IY") == ["shine drop-e -y"]
+  expect taken_apart("cried", "K R AY D") == ["cry y-to-i -ed"]
+}
+
+test "a letter is doubled or dropped only before a vowel" {
+  expect taken_apart("hopps", "HH AA P S").is_empty()
+  expect taken_apart("hops", "HH OW P S").is_empty()
+}
+
+test "endings can be stacked" {
+  expect taken_apart("helpers", "HH EH L P ER Z") == ["help -er -s", "helper -s"]
+}
+
+test "the base has to be a listed word" {
+  expect taken_apart("bring", "B R IH NG").is_empty()
+  expect taken_apart("ing", "IH NG").is_empty()
+}
+
+test "the base has to keep its sounds" { expect taken_apart("dos", "D AA S").is_empty() }
