@@ -33,7 +33,7 @@ pub spec fn Alignment.accounts_for(self, letters: [u8], sounds: [Sound]) -> Bool
 }
 
 pub spec fn Alignment.is_taught(self, taught: Set<Text>) -> Bool {
-  every piece in @pieces { piece.untaught_count(taught) == 0 }
+  every piece in @pieces { piece.is_taught(taught) }
 }
 
 pub spec fn Chart.uses_only(self, patterns: Patterns) -> Bool {
@@ -47,7 +47,7 @@ pub spec fn Chart.has_taught_path(self, taught: Set<Text>) -> Bool {
 // Some of the steps, taken in order and all taught, lead from one position to the other.
 spec fn leads(steps: [Step], from: Position, to: Position, taught: Set<Text>) -> Bool {
   first = steps.first() else return from == to
-  can_take = first.from == from and first.piece.untaught_count(taught) == 0
+  can_take = first.from == from and first.piece.is_taught(taught)
   leads(steps[1..], from, to, taught) or (can_take and leads(steps[1..], first.to, to, taught))
 }
 
@@ -100,6 +100,10 @@ pub fn Chart.align(self, taught: Set<Text>) -> Alignment? {
       and (found.untaught_count == 0) == found.is_taught(taught)
   }
 
+  claim every more: Set<Text> {
+    if result is some(found) and found.is_taught(more) { @has_taught_path(more) }
+  }
+
   claim every patterns: Patterns {
     if result is some(found) and @uses_only(patterns) {
       every piece in found.pieces { is_made_from(piece, patterns) }
@@ -117,6 +121,12 @@ pub fn Chart.align(self, taught: Set<Text>) -> Alignment? {
 
     invariant every from: Position {
       if best.get(from) is some(rest) { @finishes(from, rest, taught) }
+    }
+
+    invariant every from: Position, more: Set<Text> {
+      if best.get(from) is some(rest) and rest.is_taught(more) {
+        leads(@steps[at..], from, @end(), more)
+      }
     }
 
     rest = best.get(step.to) else continue

@@ -17,8 +17,16 @@ pub data Suffix { ending: Ending, change: SpellingChange? }
 // A base word with its sounds, and the suffixes that follow it.
 pub data Breakdown { base: Text, sounds: List<Sound>, suffixes: List<Suffix> }
 
+pub spec fn Suffix.is_taught(self, taught: Set<Text>) -> Bool {
+  taught.has(@ending.name) and if @change is some(change) { taught.has(change.label) } else { true }
+}
+
 // Returns the names of what a student needs for this suffix.
 pub fn Suffix.names(self) -> List<Text> {
+  claim every taught: Set<Text> {
+    @is_taught(taught) == every name in result { taught.has(name) }
+  }
+
   if @change is some(change) { [change.label, @ending.name] } else { [@ending.name] }
 }
 

@@ -26,12 +26,23 @@ pub spec fn is_made_from(piece: Piece, patterns: Patterns) -> Bool {
   }
 }
 
+pub spec fn Piece.is_taught(self, taught: Set<Text>) -> Bool {
+  match self {
+    :whole(pattern) => taught.has(pattern.name)
+    :split(outer, inner) => taught.has(outer.name) and taught.has(inner.name)
+  }
+}
+
 pub spec fn begins(piece: Piece, letters: [u8], sounds: [Sound]) -> Bool {
   letters_of(piece).is_prefix_of(letters) and sounds_of(piece).is_prefix_of(sounds)
 }
 
 // Returns the names of the patterns that a student needs for this piece.
 pub fn Piece.names(self) -> List<Text> {
+  claim every taught: Set<Text> {
+    @is_taught(taught) == every name in result { taught.has(name) }
+  }
+
   match self {
     :whole(pattern) => [pattern.name]
     :split(outer, inner) => [outer.name, inner.name]
@@ -40,7 +51,7 @@ pub fn Piece.names(self) -> List<Text> {
 
 pub fn Piece.untaught_count(self, taught: Set<Text>) -> Int {
   claim 0 <= result <= 2
-  claim (result == 0) == every name in @names() { taught.has(name) }
+  claim (result == 0) == @is_taught(taught)
 
   match self {
     :whole(pattern) => Int(not taught.has(pattern.name))

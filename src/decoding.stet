@@ -1,0 +1,158 @@
+// Decides whether a student can read one word.
+import ./chart { Chart, teaching_keeps_paths }
+import ./endings { Breakdown, breakdowns }
+import ./lexicon { Lexicon }
+import ./patterns { Patterns }
+import ./reading { Reading }
+import ./sound { Sound }
+
+// `taught` has the names of patterns and spelling changes. The sight words are normalized, as
+// `words.split` returns them.
+pub data Student { taught: Set<Text>, sight_words: Set<Text> = Set() }
+
+pub type Verdict =
+  | decodable(Reading)
+  | sight  // It can't be sounded out yet, but the student knows it by sight.
+  | blocked(Reading, needs: Set<Text>)  // This reading would work once `needs` were taught.
+  | irregular  // The tutor's patterns don't account for it, even with all of them taught.
+  | unknown  // It isn't in the pronunciation list.
+
+pub fn Verdict.is_readable(self) -> Bool { self is :decodable(_) | :sight }
+
+// A word with all the ways that it might be read, whoever the student is.
+pub type Word {
+  pub readonly spelling: Text,
+  pub readonly pronunciations: List<List<Sound>>,
+  routes: List<Route>,
+}
+
+// One pronunciation, with one way to take endings off it, and the chart of the base that's left.
+type Route { sounds: List<Sound>, breakdown: Breakdown, chart: Chart }
+  claim @chart.letters == @breakdown.base and @chart.sounds == @breakdown.sounds
+
+pub spec fn Word.is_from(self, patterns: Patterns, lexicon: Lexicon) -> Bool {
+  @pronunciations == lexicon.pronunciations(@spelling)
+    and every route in @routes { route.is_from(@spelling, patterns, lexicon) }
+}
+
+spec fn Route.is_from(self, spelling: Str, patterns: Patterns, lexicon: Lexicon) -> Bool {
+  opaque
+  lexicon.lists(spelling, @sounds)
+    and @breakdown.explains(spelling, @sounds, patterns.endings, lexicon)
+    and @chart.uses_only(patterns)
+}
+
+// The spelling has to be normalized, as `words.split` returns it.
+pub fn Word.new(spelling: Str, patterns: Patterns, lexicon: Lexicon) -> Word {
+  claim result.spelling == spelling and result.is_from(patterns, lexicon)
+
+  pronunciations = lexicon.pronunciations(spelling)
+  var routes = List<Route>()
+  for sounds in pronunciations {
+    for breakdown in breakdowns(spelling, sounds, patterns.endings, lexicon) {
+      chart = Chart.new(patterns, breakdown.base, breakdown.sounds)
+      routes.push(Route { sounds, breakdown, chart })
+    }
+  }
+
+  Word { spelling, pronunciations, routes }
+}
+
+pub fn Word.judge(self, student: Student) -> Verdict {
+  claim (result is :unknown) == @pronunciations.is_empty()
+  claim result.is_readable() == @is_readable(student)
+  claim if result is :sight { student.sight_words.has(@spelling) }
+  claim if result is :decodable(reading) { reading.is_taught(student.taught) }
+  claim every patterns: Patterns, lexicon: Lexicon {
+    if result is :decodable(reading) and @is_from(patterns, lexicon) {
+      reading.accounts_for(@spelling, patterns, lexicon)
+    }
+  }
+
+  // None of a word's obstacles has been taught, and teaching them is enough.
+  claim if result is :blocked(_, needs) { not needs.has_any(student.taught) }
+  claim every later: Student {
+    if result is :blocked(_, needs)
+        and later.knows_all_of(student)
+        and later.taught.has_all(needs) {
+      @is_readable(later)
+    }
+  }
+
+  if @pronunciations.is_empty() { return :unknown }
+
+  readings = @readings(student.taught)
+  if readings.first_where(each => each.untaught(student.taught).is_empty()) is some(reading) {
+    return :decodable(reading)
+  }
+
+  if student.sight_words.has(@spelling) { return :sight }
+
+  nearest = readings.min_by(reading => reading.untaught(student.taught).size) else return :irregular
+  :blocked(nearest, needs: nearest.untaught(student.taught))
+}
+
+pub spec fn Word.is_readable(self, student: Student) -> Bool {
+  not @pronunciations.is_empty()
+    and (@is_decodable(student.taught) or student.sight_words.has(@spelling))
+}
+
+spec fn Word.is_decodable(self, taught: Set<Text>) -> Bool {
+  any route in @routes { route.is_open(taught) }
+}
+
+// Returns the best reading by each route that has one.
+fn Word.readings(self, taught: Set<Text>) -> List<Reading> {
+  claim if @is_decodable(taught) {
+    any reading in result { reading.is_taught(taught) }
+  }
+
+  claim every reading in result {
+    every more: Set<Text> {
+      if reading.is_taught(more) { @is_decodable(more) }
+    }
+  }
+
+  claim every patterns: Patterns, lexicon: Lexicon {
+    if @is_from(patterns, lexicon) {
+      every reading in result { reading.accounts_for(@spelling, patterns, lexicon) }
+    }
+  }
+
+  @routes.filter_map(route => route.reading(taught))
+}
+
+spec fn Route.is_open(self, taught: Set<Text>) -> Bool {
+  @chart.has_taught_path(taught)
+    and every suffix in @breakdown.suffixes { suffix.is_taught(taught) }
+}
+
+fn Route.reading(self, taught: Set<Text>) -> Reading? {
+  claim @is_open(taught) == (result is some(reading) and reading.is_taught(taught))
+  claim every more: Set<Text> {
+    if result is some(reading) and reading.is_taught(more) { @is_open(more) }
+  }
+
+  claim every spelling: Text, patterns: Patterns, lexicon: Lexicon {
+    if result is some(reading) and @is_from(spelling, patterns, lexicon) {
+      reading.accounts_for(spelling, patterns, lexicon)
+    }
+  }
+
+  Reading { sounds: @sounds, breakdown: @breakdown, alignment: try @chart.align(taught) }
+}
+
+pub spec fn Student.knows_all_of(self, other: Student) -> Bool {
+  @taught.has_all(other.taught) and @sight_words.has_all(other.sight_words)
+}
+
+pub proof fn teaching_loses_no_word(word: Word, before: Student, after: Student) {
+  require after.knows_all_of(before)
+  claim if word.is_readable(before) { word.is_readable(after) }
+
+  prove every route in word.routes {
+    if route.is_open(before.taught) { route.is_open(after.taught) }
+  } by {
+    teaching_keeps_paths(route.chart, before.taught, after.taught)
+  }
+}

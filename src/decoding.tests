@@ -1,0 +1,87 @@
+import ./helpers { names }
+
+const pattern_file = """
+  d        d     D
+  h        h     HH
+  l        l     L
+  p        p     P
+  s        s     S
+  v        v     V
+  ve       ve    V
+  ee       ee    IY
+  short-i  i     IH
+  short-o  o     AA
+  long-i   i_e   AY
+  long-o   o_e   OW
+  -s       -s    S
+  -ed      -ed   T
+  -ed      -ed   D
+  """
+
+const word_file = """
+  hop     HH AA P
+  hops    HH AA P S
+  hopped  HH AA P T
+  hope    HH OW P
+  hoped   HH OW P T
+  see     S IY
+  seed    S IY D
+  sip     S IH P
+  live    L IH V
+  live    L AY V
+  said    S EH D
+  """
+
+fn word(spelling: Str) -> Word {
+  Word.new(spelling, Patterns.parse(pattern_file), Lexicon.parse(word_file))
+}
+
+fn verdict(spelling: Str, taught: Str, sight: Str = "") -> Text {
+  match word(spelling).judge(Student { taught: names(taught), sight_words: names(sight) }) {
+    :decodable(reading) => "decodable by {reading.names().join(" ")}"
+    :sight => "sight"
+    :blocked(_, needs) => "needs {needs.keys().join(" ")}"
+    :irregular => "irregular"
+    :unknown => "unknown"
+  }
+}
+
+test "a word is decodable once all of its patterns are taught" {
+  expect verdict("hop", "h") == "needs short-o p"
+  expect verdict("hop", "h p long-o") == "needs short-o"
+  expect verdict("hop", "h p short-o") == "decodable by h short-o p"
+}
+
+test "a base, its ending and its spelling change each have to be taught" {
+  expect verdict("hopped", "h p short-o") == "needs doubling -ed"
+  expect verdict("hopped", "h p short-o -ed") == "needs doubling"
+  expect verdict("hoped", "h p short-o -ed drop-e") == "needs long-o"
+  expect verdict("hoped", "h p long-o -ed drop-e") == "decodable by h long-o p drop-e -ed"
+}
+
+test "a word that can be spelled out needs no ending" {
+  expect verdict("hops", "h p s short-o") == "decodable by h short-o p s"
+  expect verdict("seed", "s ee d") == "decodable by s ee d"
+}
+
+test "either pronunciation will do" {
+  expect verdict("live", "l v long-i") == "decodable by l long-i v"
+  expect verdict("live", "l ve short-i") == "decodable by l short-i ve"
+}
+
+test "a sight word counts as one only until it can be sounded out" {
+  expect verdict("said", "s d") == "irregular"
+  expect verdict("said", "s d", sight: "said") == "sight"
+  expect verdict("see", "s", sight: "see") == "sight"
+  expect verdict("see", "s ee", sight: "see") == "decodable by s ee"
+}
+
+test "a sight word doesn't make its other forms readable" {
+  expect verdict("hops", "h p -s", sight: "hop") == "needs short-o"
+}
+
+test "an unlisted word is unknown, however easy it looks" {
+  expect verdict("pop", "p short-o") == "unknown"
+  expect verdict("sips", "s p short-i -s") == "unknown"
+  expect verdict("pop", "", sight: "pop") == "unknown"
+}
