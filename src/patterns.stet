@@ -28,6 +28,12 @@ pub fn Patterns.parse(file: Str) -> Patterns {
   patterns
 }
 
+pub fn Patterns.has_name(self, name: Str) -> Bool {
+  @plain.any(pattern => pattern.name == name)
+    or @split.any(pattern => pattern.name == name)
+    or @endings.any(ending => ending.name == name)
+}
+
 fn Patterns.add_line(edit self, line: Line) {
   fields = unicode.words(line.text)
   [name, written, _, ..] = fields else fail line.error(:incomplete_pattern)

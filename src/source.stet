@@ -4,7 +4,13 @@ import unicode
 pub data Line { number: Int, text: Str }
 pub data BadLine { number: Int, problem: Problem }
 
-pub type Problem = incomplete_pattern | bad_spelling(Text) | misplaced_silent | incomplete_word
+pub type Problem =
+  | incomplete_pattern
+  | bad_spelling(Text)
+  | misplaced_silent
+  | incomplete_word
+  | incomplete_lesson
+  | unknown_pattern(Text)
 
 pub fn Problem.message(self) -> Text {
   match self {
@@ -12,6 +18,8 @@ pub fn Problem.message(self) -> Text {
     :bad_spelling(spelling) => "{spelling} isn't a spelling such as sh, a_e or -ed"
     :misplaced_silent => "silent has to stand alone, and can't be an ending or a split pattern"
     :incomplete_word => "expected a word and its sounds, as in: cake K EY K"
+    :incomplete_lesson => "expected a title, a colon and patterns, as in: Magic e: long-a long-i"
+    :unknown_pattern(name) => "no pattern is named {name}"
   }
 }
 

@@ -1,0 +1,59 @@
+// The tutor's lesson sequence.
+import unicode
+import ./endings { SpellingChange }
+import ./patterns { Patterns }
+import ./source
+
+// Lessons are numbered from 1. `teaches` has the names of patterns and spelling changes.
+pub data Lesson { number: Int, title: Text, teaches: Set<Text> }
+
+pub data NoSuchLesson { number: Int, lesson_count: Int }
+
+// Reads lines such as "Magic e: long-a long-i", in teaching order.
+pub fn parse(file: Str, patterns: Patterns) -> List<Lesson> {
+  var sequence = List<Lesson>()
+  for line in source.lines(file) {
+    (title, some(rest)) = line.text.cut_last(':') else fail line.error(:incomplete_lesson)
+    if title.is_empty() { fail line.error(:incomplete_lesson) }
+
+    var teaches = Set<Text>()
+    for name in unicode.words(rest) {
+      if not can_be_taught(name, patterns) { fail line.error(:unknown_pattern(name)) }
+      teaches.add(name)
+    }
+
+    sequence.push(Lesson { number: sequence.size + 1, title: unicode.trim(title), teaches })
+  }
+
+  sequence
+}
+
+fn can_be_taught(name: Str, patterns: Patterns) -> Bool {
+  patterns.has_name(name) or SpellingChange.all.any(change => change.label == name)
+}
+
+// Returns what's taught by the lessons up to `through`, and by any that were taught out of order.
+pub fn taught(sequence: [Lesson], through: Int, also: [Int] = []) -> Set<Text> {
+  claim succeeds
+    == (0 <= through <= sequence.size and every number in also { 1 <= number <= sequence.size })
+  claim if succeeds {
+    every name: Text {
+      result.has(name) == any lesson in sequence {
+        (lesson.number <= through or also.has(lesson.number)) and lesson.teaches.has(name)
+      }
+    }
+  }
+
+  lesson_count = sequence.size
+  if not (0 <= through <= lesson_count) { fail NoSuchLesson { number: through, lesson_count } }
+  for number in also {
+    if not (1 <= number <= lesson_count) { fail NoSuchLesson { number, lesson_count } }
+  }
+
+  var names = Set<Text>()
+  for lesson in sequence {
+    if lesson.number <= through or also.has(lesson.number) { names.add_all(lesson.teaches) }
+  }
+
+  names
+}

@@ -1,0 +1,38 @@
+import ./helpers { names }
+import ./source { BadLine }
+
+fn parsed(file: Str) -> List<Lesson> {
+  parse(file, Patterns.parse("m m M\nt t T\nlong-a a_e EY\n-ed -ed T"))
+}
+
+test "lessons are numbered in order, and may review or teach nothing" {
+  expect parsed("# Term 1\nUnit 1: letters : m t\n\nReview:\nEndings: t -ed drop-e long-a") == [
+    Lesson { number: 1, title: "Unit 1: letters", teaches: names("m t") },
+    Lesson { number: 2, title: "Review", teaches: names("") },
+    Lesson { number: 3, title: "Endings", teaches: names("t -ed drop-e long-a") },
+  ]
+}
+
+test "a misspelled pattern is refused" {
+  expect parsed("One: m\nTwo: long_a") fails BadLine {
+    number: 2,
+    problem: :unknown_pattern("long_a"),
+  }
+}
+
+test "a lesson needs a title" {
+  expect parsed(each("m t", ": m t")) fails BadLine { number: 1, problem: :incomplete_lesson }
+}
+
+test "only the chosen lessons count as taught" {
+  sequence = parsed("One: m\nTwo: t\nThree: -ed")
+  expect taught(sequence, through: 0) == names("")
+  expect taught(sequence, through: 2) == names("m t")
+  expect taught(sequence, through: 1, also: [3]) == names("m -ed")
+}
+
+test "a lesson that isn't in the sequence is refused" {
+  sequence = parsed("One: m")
+  expect taught(sequence, through: each(-1, 2)) fails NoSuchLesson { lesson_count: 1, .. }
+  expect taught(sequence, through: 1, also: [each(0, 2)]) fails NoSuchLesson { lesson_count: 1, .. }
+}
