@@ -3,3 +3,31 @@ import ./sound { Sound }
 pub fn said(sounds: Str) -> List<Sound> { sounds.words().map(sound.parse) }
 
 pub fn names(list: Str) -> Set<Text> { Set.of(list.words().map(name => "{name}")) }
+
+// A small course, for the tests of whole passages.
+pub const tiny_patterns = """
+  m        m    M
+  t        t    T
+  p        p    P
+  short-a  a    AE
+  short-i  i    IH
+  sh       sh   SH
+  long-a   a_e  EY
+  x        x    K S
+  -ed      -ed  T
+  """
+
+pub const tiny_words = """
+  mat     M AE T
+  map     M AE P
+  tap     T AE P
+  tapped  T AE P T
+  tip     T IH P
+  it      IH T
+  mash    M AE SH
+  mashed  M AE SH T
+  ship    SH IH P
+  tape    T EY P
+  tax     T AE K S
+  the     DH AH
+  """

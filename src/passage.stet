@@ -1,0 +1,77 @@
+// A passage's words, prepared once so that they can be judged for any student.
+import ./decoding { Student, Word, teaching_loses_no_word }
+import ./lexicon { Lexicon }
+import ./patterns { Patterns }
+import ./words
+
+// A word, and how many times the passage has it.
+pub data Entry { word: Word, count: Int } where count >= 1
+
+// The entries are in the order that their words first appear.
+pub type Passage { pub readonly entries: List<Entry>, pub readonly word_count: Size }
+  claim @word_count >= 1 and @word_count == @entries.sum(entry => entry.count)
+
+// A text with no words is refused, since it would pass for one that's fully readable.
+pub data NoWords {}
+
+pub fn Passage.new(text: Str, patterns: Patterns, lexicon: Lexicon) -> Passage {
+  Passage.of_words(words.split(text), patterns, lexicon)
+}
+
+fn Passage.of_words(spellings: [Text], patterns: Patterns, lexicon: Lexicon) -> Passage {
+  claim fails == spellings.is_empty()
+  claim if succeeds { result.word_count == spellings.size }
+  claim if succeeds {
+    every entry in result.entries {
+      entry.count == spellings.count_of(entry.word.spelling)
+        and entry.word.is_from(patterns, lexicon)
+    }
+  }
+
+  if spellings.is_empty() { fail NoWords {} }
+
+  var entries = List<Entry>()
+  for spelling, count in tally(spellings) {
+    entries.push(Entry { word: Word.new(spelling, patterns, lexicon), count })
+  }
+
+  Passage { entries, word_count: spellings.size }
+}
+
+fn tally(spellings: [Text]) -> Map<Text, Int> {
+  claim result.values().sum() == spellings.size
+  claim every spelling: Text {
+    (result.get(spelling) else 0) == spellings.count_of(spelling)
+  }
+
+  var counts = Map<Text, Int>()
+  for spelling in spellings { counts.increment(spelling) }
+  counts
+}
+
+pub spec fn Passage.readable_total(self, student: Student) -> Int {
+  @entries.sum(entry => if entry.word.is_readable(student) { entry.count } else { 0 })
+}
+
+// Counts the running words that the student can sound out or knows by sight.
+pub fn Passage.readable_count(self, student: Student) -> Size {
+  claim result == @readable_total(student)
+
+  var count = 0
+  for entry in @entries {
+    if entry.word.judge(student).is_readable() { count += entry.count }
+  }
+
+  count
+}
+
+pub proof fn teaching_never_lowers_the_count(passage: Passage, before: Student, after: Student) {
+  require after.knows_all_of(before)
+  claim passage.readable_total(before) <= passage.readable_total(after)
+
+  prove every entry in passage.entries {
+    if entry.word.is_readable(before) { entry.word.is_readable(after) }
+  } by {
+    teaching_loses_no_word(entry.word, before, after)
+  }
+}
