@@ -31,3 +31,11 @@ pub const tiny_words = """
   tax     T AE K S
   the     DH AH
   """
+
+pub const tiny_lessons = """
+  Short a: m t p short-a
+  Short i: short-i
+  Digraphs: sh
+  Magic e: long-a sh
+  Endings: -ed doubling
+  """

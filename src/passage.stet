@@ -14,7 +14,13 @@ pub type Passage { pub readonly entries: List<Entry>, pub readonly word_count: S
 // A text with no words is refused, since it would pass for one that's fully readable.
 pub data NoWords {}
 
+pub spec fn Passage.is_from(self, patterns: Patterns, lexicon: Lexicon) -> Bool {
+  every entry in @entries { entry.word.is_from(patterns, lexicon) }
+}
+
 pub fn Passage.new(text: Str, patterns: Patterns, lexicon: Lexicon) -> Passage {
+  claim if succeeds { result.is_from(patterns, lexicon) }
+
   Passage.of_words(words.split(text), patterns, lexicon)
 }
 

@@ -1,0 +1,104 @@
+// Judges a whole passage for one student.
+import ./band { Band }
+import ./decoding { Student, Verdict }
+import ./lessons { Lesson }
+import ./lexicon { Lexicon }
+import ./passage { Entry, Passage, teaching_never_lowers_the_count }
+import ./patterns { Patterns }
+
+pub data Assessment {
+  word_count: Size,
+  readable_count: Size,
+  band: Band,
+  findings: List<Finding>,    // There's one for each different word, in the passage's order.
+  obstacles: List<Obstacle>,  // The one that stands in the way of the most words is first.
+}
+
+pub data Finding { spelling: Text, count: Int, verdict: Verdict }
+
+// An untaught pattern, with the first lesson that teaches it and the words that wait for it.
+pub data Obstacle { name: Text, lesson: Int?, count: Int, words: List<Finding> }
+
+// A word is unknown exactly when it's unlisted, and is decodable only when taught patterns account
+// for all of its letters and sounds.
+pub spec fn Finding.is_honest(
+  self,
+  student: Student,
+  patterns: Patterns,
+  lexicon: Lexicon,
+) -> Bool {
+  (@verdict is :unknown) == (not lexicon.has(@spelling)) and match @verdict {
+    :decodable(reading) =>
+      reading.accounts_for(@spelling, patterns, lexicon) and reading.is_taught(student.taught)
+    :sight => student.sight_words.has(@spelling)
+    else => true
+  }
+}
+
+pub fn assess(passage: Passage, student: Student, sequence: [Lesson]) -> Assessment {
+  claim result.word_count == passage.word_count
+  claim result.word_count == result.findings.sum(finding => finding.count)
+  claim result.readable_count == passage.readable_total(student)
+  claim result.readable_count
+    == result.findings.sum(finding => if finding.verdict.is_readable() { finding.count } else { 0 })
+  claim result.band == Band.of(result.readable_count, result.word_count)
+  claim every patterns: Patterns, lexicon: Lexicon {
+    if passage.is_from(patterns, lexicon) {
+      every finding in result.findings { finding.is_honest(student, patterns, lexicon) }
+    }
+  }
+
+  findings = passage.entries.map(entry => Finding.of(entry, student))
+  readable_count = passage.readable_count(student)
+  Assessment {
+    word_count: passage.word_count,
+    readable_count,
+    band: Band.of(readable_count, passage.word_count),
+    obstacles: obstacles_in(findings, sequence),
+    findings,
+  }
+}
+
+pub proof fn teaching_never_hurts(
+  passage: Passage,
+  before: Student,
+  after: Student,
+  sequence: [Lesson],
+) {
+  require after.knows_all_of(before)
+  claim if assess(passage, before, sequence) returns earlier {
+    if assess(passage, after, sequence) returns later {
+      earlier.readable_count <= later.readable_count
+    }
+  }
+
+  teaching_never_lowers_the_count(passage, before, after)
+}
+
+fn Finding.of(entry: Entry, student: Student) -> Finding {
+  claim result.count == entry.count
+    and result.verdict.is_readable() == entry.word.is_readable(student)
+  claim every patterns: Patterns, lexicon: Lexicon {
+    if entry.word.is_from(patterns, lexicon) { result.is_honest(student, patterns, lexicon) }
+  }
+
+  Finding { spelling: entry.word.spelling, count: entry.count, verdict: entry.word.judge(student) }
+}
+
+fn obstacles_in(findings: [Finding], sequence: [Lesson]) -> List<Obstacle> {
+  var waiting = Map<Text, List<Finding>>()
+  for finding in findings {
+    :blocked(_, needs) = finding.verdict else continue
+    for name in needs { waiting.get_or_insert(name, []).push(finding) }
+  }
+
+  var obstacles = waiting.map((name, words) => Obstacle {
+    name,
+    lesson: sequence.first_where(lesson => lesson.teaches.has(name))?.number,
+    count: words.sum(finding => finding.count),
+    words,
+  })
+
+  obstacles.sort_by(obstacle => -obstacle.count)
+  obstacles
+}

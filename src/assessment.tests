@@ -1,0 +1,27 @@
+import ./helpers { names, tiny_lessons, tiny_patterns, tiny_words }
+
+fn assessed(text: Str, through: Int, sight: Str = "") -> Assessment {
+  tiny = Patterns.parse(tiny_patterns)
+  sequence = lessons.parse(tiny_lessons, tiny)
+  student = Student { taught: lessons.taught(sequence, through), sight_words: names(sight) }
+  assess(Passage.new(text, tiny, Lexicon.parse(tiny_words)), student, sequence)
+}
+
+fn Obstacle.summary(self) -> Text {
+  "{@name} in {@lesson else 0}: {@count} of {@words.map(finding => finding.spelling).join(" ")}"
+}
+
+test "an unknown word counts against the band" {
+  expect assessed("tap ".repeat(19) + "mat", through: 1).band == :ready
+  expect assessed("tap ".repeat(19) + "Pam", through: 1).band == :independent
+}
+
+test "obstacles are ranked by running words, and name their first lesson" {
+  found = assessed("tax tip ship mash ship the Pam", through: 1)
+  expect found.obstacles.map(obstacle => obstacle.summary())
+    == ["short-i in 2: 3 of tip ship", "sh in 3: 3 of ship mash", "x in 0: 1 of tax"]
+}
+
+test "a sight word is no obstacle" {
+  expect assessed("tap the ship", through: 1, sight: "the ship").obstacles.is_empty()
+}
