@@ -3,7 +3,8 @@ import ./band { Band }
 import ./decoding { Student, Verdict }
 import ./lessons { Lesson }
 import ./lexicon { Lexicon }
-import ./passage { Entry, Passage, teaching_never_lowers_the_count }
+import ./next_lesson { Suggestion, suggest }
+import ./passage { Entry, Passage, readable_total, teaching_never_lowers_the_count }
 import ./patterns { Patterns }
 
 pub data Assessment {
@@ -12,6 +13,7 @@ pub data Assessment {
   band: Band,
   findings: List<Finding>,    // There's one for each different word, in the passage's order.
   obstacles: List<Obstacle>,  // The one that stands in the way of the most words is first.
+  suggestion: Suggestion?,
 }
 
 pub data Finding { spelling: Text, count: Int, verdict: Verdict }
@@ -38,7 +40,7 @@ pub spec fn Finding.is_honest(
 pub fn assess(passage: Passage, student: Student, sequence: [Lesson]) -> Assessment {
   claim result.word_count == passage.word_count
   claim result.word_count == result.findings.sum(finding => finding.count)
-  claim result.readable_count == passage.readable_total(student)
+  claim result.readable_count == readable_total(passage.entries, student)
   claim result.readable_count
     == result.findings.sum(finding => if finding.verdict.is_readable() { finding.count } else { 0 })
   claim result.band == Band.of(result.readable_count, result.word_count)
@@ -55,6 +57,7 @@ pub fn assess(passage: Passage, student: Student, sequence: [Lesson]) -> Assessm
     readable_count,
     band: Band.of(readable_count, passage.word_count),
     obstacles: obstacles_in(findings, sequence),
+    suggestion: suggest(passage, student, sequence),
     findings,
   }
 }

@@ -10,6 +10,17 @@ import ./sound { Sound }
 // `words.split` returns them.
 pub data Student { taught: Set<Text>, sight_words: Set<Text> = Set() }
 
+// Returns the student as they would be once these names were taught too.
+pub fn Student.after(self, names: Set<Text>) -> Student {
+  claim every name: Text {
+    result.taught.has(name) == (@taught.has(name) or names.has(name))
+  }
+
+  claim identical(result.sight_words, @sight_words)
+
+  Student { taught: @taught.union(names), sight_words: @sight_words }
+}
+
 pub type Verdict =
   | decodable(Reading)
   | sight  // It can't be sounded out yet, but the student knows it by sight.

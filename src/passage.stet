@@ -55,13 +55,13 @@ fn tally(spellings: [Text]) -> Map<Text, Int> {
   counts
 }
 
-pub spec fn Passage.readable_total(self, student: Student) -> Int {
-  @entries.sum(entry => if entry.word.is_readable(student) { entry.count } else { 0 })
+pub spec fn readable_total(entries: [Entry], student: Student) -> Int {
+  entries.sum(entry => if entry.word.is_readable(student) { entry.count } else { 0 })
 }
 
 // Counts the running words that the student can sound out or knows by sight.
 pub fn Passage.readable_count(self, student: Student) -> Size {
-  claim result == @readable_total(student)
+  claim result == readable_total(@entries, student)
 
   var count = 0
   for entry in @entries {
@@ -73,7 +73,7 @@ pub fn Passage.readable_count(self, student: Student) -> Size {
 
 pub proof fn teaching_never_lowers_the_count(passage: Passage, before: Student, after: Student) {
   require after.knows_all_of(before)
-  claim passage.readable_total(before) <= passage.readable_total(after)
+  claim readable_total(passage.entries, before) <= readable_total(passage.entries, after)
 
   prove every entry in passage.entries {
     if entry.word.is_readable(before) { entry.word.is_readable(after) }

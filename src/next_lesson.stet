@@ -1,0 +1,56 @@
+// Chooses the lesson that would do the most for a passage.
+import ./decoding { Student, teaching_loses_no_word }
+import ./lessons { Lesson }
+import ./passage { Passage, readable_total }
+
+// `gain` counts running words, and `words` has each of them once.
+pub data Suggestion { lesson: Lesson, gain: Int, words: List<Text> }
+
+// How many more words the student could read after this lesson, with no other in between.
+pub spec fn gain_of(lesson: Lesson, passage: Passage, student: Student) -> Int {
+  readable_total(passage.entries, student.after(lesson.teaches))
+    - readable_total(passage.entries, student)
+}
+
+// Returns the lesson that unlocks the most words by itself, or none if no lesson unlocks any. The
+// earliest wins a tie.
+pub fn suggest(passage: Passage, student: Student, sequence: [Lesson]) -> Suggestion? {
+  claim if result is some(best) {
+    sequence.has(best.lesson)
+      and best.gain > 0
+      and best.gain == gain_of(best.lesson, passage, student)
+  }
+
+  claim every lesson in sequence { gain_of(lesson, passage, student) <= (result?.gain else 0) }
+
+  var best: Suggestion? = none
+  for lesson in sequence {
+    trial = try_lesson(lesson, passage, student)
+    if trial.gain > (best?.gain else 0) { best = trial }
+  }
+
+  best
+}
+
+// Each word is judged afresh, since a lesson may open another reading than the one whose obstacles
+// were listed.
+fn try_lesson(lesson: Lesson, passage: Passage, student: Student) -> Suggestion {
+  claim identical(result.lesson, lesson) and result.gain == gain_of(lesson, passage, student)
+
+  later = student.after(lesson.teaches)
+  var gain = 0, words = List<Text>()
+  for at, entry in passage.entries {
+    invariant gain
+      == readable_total(passage.entries[..at], later)
+        - readable_total(passage.entries[..at], student)
+
+    proof teaching_loses_no_word(entry.word, student, later)
+
+    if not entry.word.judge(student).is_readable() and entry.word.judge(later).is_readable() {
+      gain += entry.count
+      words.push(entry.word.spelling)
+    }
+  }
+
+  Suggestion { lesson, gain, words }
+}
