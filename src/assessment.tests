@@ -1,11 +1,4 @@
-import ./helpers { names, tiny_lessons, tiny_patterns, tiny_words }
-
-fn assessed(text: Str, through: Int, sight: Str = "") -> Assessment {
-  tiny = Patterns.parse(tiny_patterns)
-  sequence = lessons.parse(tiny_lessons, tiny)
-  student = Student { taught: lessons.taught(sequence, through), sight_words: names(sight) }
-  assess(Passage.new(text, tiny, Lexicon.parse(tiny_words)), student, sequence)
-}
+import ./helpers { assessed }
 
 fn Obstacle.summary(self) -> Text {
   "{@name} in {@lesson else 0}: {@count} of {@words.map(finding => finding.spelling).join(" ")}"

@@ -1,3 +1,9 @@
+import ./assessment { Assessment, assess }
+import ./decoding { Student }
+import ./lessons
+import ./lexicon { Lexicon }
+import ./passage { Passage }
+import ./patterns { Patterns }
 import ./sound { Sound }
 
 pub fn said(sounds: Str) -> List<Sound> { sounds.words().map(sound.parse) }
@@ -39,3 +45,10 @@ pub const tiny_lessons = """
   Magic e: long-a sh
   Endings: -ed doubling
   """
+
+pub fn assessed(text: Str, through: Int, sight: Str = "") -> Assessment {
+  tiny = Patterns.parse(tiny_patterns)
+  sequence = lessons.parse(tiny_lessons, tiny)
+  student = Student { taught: lessons.taught(sequence, through), sight_words: names(sight) }
+  assess(Passage.new(text, tiny, Lexicon.parse(tiny_words)), student, sequence)
+}
