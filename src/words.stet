@@ -1,5 +1,6 @@
 // Finds the words in a text, and puts them in the one form in which spellings are compared.
 import unicode
+import ./source
 
 // Returns the text in lower case, with plain apostrophes, ligatures written out, and nothing
 // invisible, such as the soft hyphens that come with text from a web page.
@@ -27,6 +28,11 @@ pub fn split(text: Str) -> List<Text> {
   }
 
   found
+}
+
+// Reads a list such as the student's sight words, in any layout, with comments.
+pub fn parse_list(file: Str) -> Set<Text> {
+  Set.of(source.lines(file).flat_map(line => split(line.text)))
 }
 
 // Digits are included, since a student has to read a numeral too.

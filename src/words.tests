@@ -23,3 +23,7 @@ test "a text may have no words" { expect split(each("", " \n", "... '' --")).is_
 test "words are never empty, and hold no spaces" (text: Text) {
   for word in split(text) { expect unicode.words(word) == [word[..]] }
 }
+
+test "a list's words are found as a passage's are, apart from its comments" {
+  expect parse_list("The, I\n# not yet: said\ndon’t") == Set.of<Text>(["the", "i", "don't"])
+}
