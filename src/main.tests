@@ -77,3 +77,14 @@ test "a damaged file gets a report or a refusal, and never a crash" (
     }
   })
 }
+
+const sample: [(Str, [u8])] = embed "../sample/"
+
+test "the sample story gets easier with each lesson that it uses" with scenarios {
+  scenarios.run(main, autostart: false, files: sample, () => {
+    for (through, readable) in [(0, 8), (5, 31), (6, 32), (7, 39), (9, 41), (12, 42)] {
+      outcome = run_command("--course course --sight sight.txt --through {through} story.txt")
+      expect outcome.stdout.contains("Readable: {readable} of 44 words")
+    }
+  })
+}
