@@ -16,7 +16,8 @@ pub data Assessment {
   suggestion: Suggestion?,
 }
 
-pub data Finding { spelling: Text, count: Int, verdict: Verdict }
+// An ambiguous word is decodable, but has another pronunciation that isn't.
+pub data Finding { spelling: Text, count: Int, verdict: Verdict, is_ambiguous: Bool }
 
 // An untaught pattern, with the first lesson that teaches it and the words that wait for it.
 pub data Obstacle { name: Text, lesson: Int?, count: Int, words: List<Finding> }
@@ -85,7 +86,12 @@ fn Finding.of(entry: Entry, student: Student) -> Finding {
     if entry.word.is_from(patterns, lexicon) { result.is_honest(student, patterns, lexicon) }
   }
 
-  Finding { spelling: entry.word.spelling, count: entry.count, verdict: entry.word.judge(student) }
+  Finding {
+    spelling: entry.word.spelling,
+    count: entry.count,
+    verdict: entry.word.judge(student),
+    is_ambiguous: entry.word.is_ambiguous(student),
+  }
 }
 
 fn obstacles_in(findings: [Finding], sequence: [Lesson]) -> List<Obstacle> {

@@ -103,6 +103,16 @@ pub fn Word.judge(self, student: Student) -> Verdict {
   :blocked(nearest, needs: nearest.untaught(student.taught))
 }
 
+// Returns true if the student can read some of the word's pronunciations and not others, as with
+// "wind". Only the tutor can tell which one the passage means.
+pub fn Word.is_ambiguous(self, student: Student) -> Bool {
+  if student.sight_words.has(@spelling) { return false }
+
+  decodable = @readings(student.taught).filter(each => each.untaught(student.taught).is_empty())
+  covered = @pronunciations.count(sounds => decodable.any(reading => reading.sounds == sounds))
+  0 < covered < @pronunciations.size
+}
+
 pub spec fn Word.is_readable(self, student: Student) -> Bool {
   not @pronunciations.is_empty()
     and (@is_decodable(student.taught) or student.sight_words.has(@spelling))

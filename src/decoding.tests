@@ -85,3 +85,11 @@ test "an unlisted word is unknown, however easy it looks" {
   expect verdict("sips", "s p short-i -s") == "unknown"
   expect verdict("pop", "", sight: "pop") == "unknown"
 }
+
+test "a word is ambiguous while only some of its pronunciations can be read" {
+  expect word("live").is_ambiguous(Student { taught: names("l v long-i") })
+  expect not word("live")
+    .is_ambiguous(Student { taught: names(each("l", "l v ve long-i short-i")) })
+  expect not word("live")
+    .is_ambiguous(Student { taught: names("l v long-i"), sight_words: names("live") })
+}

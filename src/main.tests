@@ -88,3 +88,11 @@ test "the sample story gets easier with each lesson that it uses" with scenarios
     }
   })
 }
+
+test "the tutor is asked to check wind until both ways to say it are taught" with scenarios {
+  scenarios.run(main, autostart: false, files: sample, () => {
+    expect run_command("--course course --through 11 story.txt").stdout
+      .ends_with("isn't decodable\n  wind\n")
+    expect not run_command("--course course --through 12 story.txt").stdout.contains("wind")
+  })
+}

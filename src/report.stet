@@ -20,6 +20,10 @@ pub fn of_passage(assessment: Assessment) -> Text {
       "Unknown, since the pronunciation list lacks them",
       having(assessment, verdict => verdict is :unknown),
     ),
+    word_section(
+      "Check these, since each has another pronunciation that isn't decodable",
+      assessment.findings.filter(finding => finding.is_ambiguous),
+    ),
   ]
   sections.filter(text => not text.is_empty()).join("\n")
 }
@@ -34,8 +38,9 @@ fn summary(assessment: Assessment) -> Text {
   ]
   readable = assessment.readable_count
   total = assessment.word_count
+  share = percent(readable, total)
   "Band: {assessment.band.name} ({assessment.band.advice})\n"
-    + "Readable: {readable.with_commas()} of {total.with_noun("word")} ({percent(readable, total)})\n"
+    + "Readable: {readable.with_commas()} of {total.with_noun("word")} ({share})\n"
     + unicode.format_table(rows, [:left, :right])
 }
 
@@ -48,12 +53,10 @@ fn advice(assessment: Assessment) -> Text {
     return if assessment.band is :ready { "" } else { "No one lesson would unlock a word.\n" }
   }
 
-  title = printf.replace_control_chars(best.lesson.title)
+  lesson = "lesson {best.lesson.number} ({printf.replace_control_chars(best.lesson.title)})"
+  gain = best.gain.with_noun("word")
   reached = percent(assessment.readable_count + best.gain, assessment.word_count)
-  section(
-    "Best next: lesson {best.lesson.number} ({title}) unlocks {best.gain.with_noun("word")}, to reach {reached}",
-    best.words,
-  )
+  section("Best next: {lesson} unlocks {gain}, to reach {reached}", best.words)
 }
 
 fn obstacle_section(obstacle: Obstacle) -> Text {
