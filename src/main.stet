@@ -4,6 +4,7 @@ import io
 import system
 import ./assessment { assess }
 import ./decoding { Student }
+import ./explanation
 import ./lessons { NoSuchLesson }
 import ./lexicon { Lexicon }
 import ./passage { NoWords, Passage }
@@ -19,6 +20,7 @@ data Options {
   through: Int,        // lessons 1 to N have been taught
   also: List<Int>,     // a later lesson that has been taught too
   sight: cli.File?,    // the words that the student knows by sight
+  explain: Bool,       // also show how each word's letters and sounds line up
 }
 
 Options is cli.Cli {
@@ -52,7 +54,9 @@ fn run(options: Options) -> Text {
   }
 
   passage = Passage.new(read_passage(options.passage?.path()), patterns, lexicon)
-  report.of_passage(assess(passage, student, sequence))
+  assessment = assess(passage, student, sequence)
+  summary = report.of_passage(assessment)
+  if options.explain { "{summary}\n{explanation.of_words(assessment.findings)}" } else { summary }
 }
 
 fn refuse(exit_code: u8, message: Str) -> u8 {

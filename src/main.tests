@@ -29,6 +29,13 @@ test "a passage is read from a file or from standard input" with scenarios {
   })
 }
 
+test "the alignments follow the report when they're asked for" with scenarios {
+  with_tool(() => {
+    outcome = run_command("--course course --through 1 --explain", input: "mat")
+    expect outcome.stdout.ends_with("0  unknown\n\nmat  decodable  m=M  a=AE  t=T\n")
+  })
+}
+
 test "teaching the suggested lesson gives what was promised" with scenarios {
   with_tool(() => {
     before = run_command("--course course --through 1", input: "tap mash mash tip").stdout
