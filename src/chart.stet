@@ -91,6 +91,24 @@ fn steps_from(from: Position, patterns: Patterns, letters: [u8], sounds: [Sound]
   })
 }
 
+// Returns true if some alignment has only taught patterns. It's much quicker than finding one.
+pub fn Chart.can_align(self, taught: Set<Text>) -> Bool {
+  claim result == @has_taught_path(taught)
+
+  var can_finish = Set.of([@end()])
+  for at, step in reverse @steps {
+    invariant every from: Position {
+      can_finish.has(from) == leads(@steps[at..], from, @end(), taught)
+    }
+
+    if can_finish.has(step.to) and step.piece.untaught_count(taught) == 0 {
+      can_finish.add(step.from)
+    }
+  }
+
+  can_finish.has(start)
+}
+
 // Returns the alignment that leans least on untaught patterns, or none if there's no alignment.
 // Between two that tie, it prefers a split pattern, and then the pattern that's listed first.
 pub fn Chart.align(self, taught: Set<Text>) -> Alignment? {

@@ -103,6 +103,14 @@ pub fn Word.judge(self, student: Student) -> Verdict {
   :blocked(nearest, needs: nearest.untaught(student.taught))
 }
 
+// Agrees with `judge`, without the cost of saying why.
+pub fn Word.can_be_read_by(self, student: Student) -> Bool {
+  claim result == @is_readable(student)
+
+  if @pronunciations.is_empty() { return false }
+  student.sight_words.has(@spelling) or @routes.any(route => route.can_be_taken(student.taught))
+}
+
 // Returns true if the student can read some of the word's pronunciations and not others, as with
 // "wind". Only the tutor can tell which one the passage means.
 pub fn Word.is_ambiguous(self, student: Student) -> Bool {
@@ -146,6 +154,13 @@ fn Word.readings(self, taught: Set<Text>) -> List<Reading> {
 spec fn Route.is_open(self, taught: Set<Text>) -> Bool {
   @chart.has_taught_path(taught)
     and every suffix in @breakdown.suffixes { suffix.is_taught(taught) }
+}
+
+fn Route.can_be_taken(self, taught: Set<Text>) -> Bool {
+  claim result == @is_open(taught)
+
+  @chart.can_align(taught)
+    and @breakdown.suffixes.all(suffix => suffix.names().all(name => taught.has(name)))
 }
 
 fn Route.reading(self, taught: Set<Text>) -> Reading? {

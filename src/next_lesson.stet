@@ -46,7 +46,7 @@ fn try_lesson(lesson: Lesson, passage: Passage, student: Student) -> Suggestion 
 
     proof teaching_loses_no_word(entry.word, student, later)
 
-    if not entry.word.judge(student).is_readable() and entry.word.judge(later).is_readable() {
+    if entry.word.can_be_read_by(later) and not entry.word.can_be_read_by(student) {
       gain += entry.count
       words.push(entry.word.spelling)
     }

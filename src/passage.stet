@@ -65,7 +65,7 @@ pub fn Passage.readable_count(self, student: Student) -> Size {
 
   var count = 0
   for entry in @entries {
-    if entry.word.judge(student).is_readable() { count += entry.count }
+    if entry.word.can_be_read_by(student) { count += entry.count }
   }
 
   count

@@ -1,0 +1,31 @@
+#!/bin/sh
+# Judges a book of 400,000 words against a pronunciation list the size of the CMU dictionary.
+set -e
+
+mkdir course
+awk 'BEGIN {
+  split("b d f g l m n p s t", letters)
+  print "a a AE\ni i IH" > "course/patterns.txt"
+  print "Short a: a" > "course/lessons.txt"
+  for (k = 1; k <= 10; k++) {
+    print letters[k], letters[k], toupper(letters[k]) > "course/patterns.txt"
+    print "Letter: " letters[k] > "course/lessons.txt"
+  }
+  print "Short i: i" > "course/lessons.txt"
+
+  # Each number becomes a word, with a consonant for each digit. One in four ends with i.
+  for (n = 0; n < 140000; n++) {
+    word = ""; sounds = ""
+    for (k = 1; k <= length(n); k++) {
+      letter = letters[substr(n, k, 1) + 1]
+      word = word letter; sounds = sounds " " toupper(letter)
+    }
+    word = word (n % 4 ? "a" : "i")
+    print word sounds (n % 4 ? " AE1" : " IH1") > "course/pronunciations.txt"
+    if (n % 7 == 0) for (k = 0; k < 20; k++) print word > "book"
+  }
+}'
+
+"$PROGRAM" --course course --through 11 book > out
+grep -F 'Readable: 300,000 of 400,000 words (75%)' out
+grep -F 'lesson 12 (Short i) unlocks 100,000 words, to reach 100%' out
