@@ -3,7 +3,7 @@ import ./band { Band }
 import ./decoding { Student, Verdict }
 import ./lessons { Lesson }
 import ./lexicon { Lexicon }
-import ./next_lesson { Suggestion, suggest }
+import ./next_lesson { Suggestion, is_best, suggest }
 import ./passage { Entry, Passage, readable_total, teaching_never_lowers_the_count }
 import ./patterns { Patterns }
 
@@ -44,6 +44,7 @@ pub fn assess(passage: Passage, student: Student, sequence: [Lesson]) -> Assessm
   claim result.readable_count == readable_total(passage.entries, student)
   claim result.readable_count
     == result.findings.sum(finding => if finding.verdict.is_readable() { finding.count } else { 0 })
+  claim is_best(result.suggestion, passage, student, sequence)
   claim result.band == Band.of(result.readable_count, result.word_count)
   claim every patterns: Patterns, lexicon: Lexicon {
     if passage.is_from(patterns, lexicon) {

@@ -12,16 +12,25 @@ pub spec fn gain_of(lesson: Lesson, passage: Passage, student: Student) -> Int {
     - readable_total(passage.entries, student)
 }
 
+// The suggested lesson unlocks as many words as it says, and no lesson unlocks more.
+pub spec fn is_best(
+  suggestion: Suggestion?,
+  passage: Passage,
+  student: Student,
+  sequence: [Lesson],
+) -> Bool {
+  best = suggestion else return every lesson in sequence { gain_of(lesson, passage, student) <= 0 }
+
+  sequence.has(best.lesson)
+    and best.gain > 0
+    and best.gain == gain_of(best.lesson, passage, student)
+    and every lesson in sequence { gain_of(lesson, passage, student) <= best.gain }
+}
+
 // Returns the lesson that unlocks the most words by itself, or none if no lesson unlocks any. The
 // earliest wins a tie.
 pub fn suggest(passage: Passage, student: Student, sequence: [Lesson]) -> Suggestion? {
-  claim if result is some(best) {
-    sequence.has(best.lesson)
-      and best.gain > 0
-      and best.gain == gain_of(best.lesson, passage, student)
-  }
-
-  claim every lesson in sequence { gain_of(lesson, passage, student) <= (result?.gain else 0) }
+  claim is_best(result, passage, student, sequence)
 
   var best: Suggestion? = none
   for lesson in sequence {
