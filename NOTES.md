@@ -13,3 +13,15 @@
 4. The lesson that's named unlocks as many words as it says, and no other lesson unlocks more.
 5. Every word of the passage is counted once, and a passage is never banded as easier than it is.
 6. If I teach the obstacles that are listed for a word, my student can read it.
+
+## Other rules
+- Case is ignored, curly apostrophes count as straight ones, and a hyphen parts two words. A numeral is a word, so it's unknown unless it's listed.
+- An apostrophe inside a word is a letter that some pattern has to account for, such as the ending -'s. One at either end of a word is punctuation.
+- A final 0, 1 or 2 on a sound is stress, and is ignored.
+- A split pattern's gap holds exactly one plain pattern, so "paste" needs a pattern for st.
+- Endings can be stacked, as in "helpers". Each base has to keep its listed sounds.
+- A consonant is doubled, or an e dropped, only before an ending that begins with a, e, i, o, u or y.
+- A sight word that can be sounded out is counted as decodable. Knowing "want" by sight doesn't make "wants" readable.
+- A blocked word's obstacles come from one reading, which is chosen for needing little that's untaught. Another reading may unlock it too.
+- A word is listed under each of its obstacles, so their counts overlap.
+- Each lesson is tried by itself on top of what's been taught, without the lessons before it. The earliest wins a tie.
