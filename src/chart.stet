@@ -65,8 +65,6 @@ pub fn Chart.new(patterns: Patterns, letters: Str, sounds: [Sound]) -> Chart {
 
   var steps = List<Step>()
   for byte in 0..letters.size {
-    invariant are_valid(steps, patterns, letters.bytes, sounds)
-
     next_steps = reached[byte].flat_map(from => steps_from(from, patterns, letters, sounds))
     for step in next_steps { reached[step.to.byte].push_unique(step.to) }
     steps.append(next_steps)

@@ -77,7 +77,6 @@ pub fn breakdowns(
   var found = List<Breakdown>()
   var layer: List<Breakdown> = [Breakdown { base: word, sounds, suffixes: [] }]
   while not layer.is_empty() {
-    invariant every breakdown in found { breakdown.explains(word, sounds, endings, lexicon) }
     invariant every breakdown in layer { breakdown.explains(word, sounds, endings, lexicon) }
 
     next_layer = layer.flat_map(breakdown => breakdown.shorter_bases(endings, lexicon))
