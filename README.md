@@ -102,7 +102,7 @@ fn main() {
 A `Passage` can be assessed for any number of students. For one word, use `Word.new` and `judge` in src/decoding.stet.
 
 ## What's proved, and what's tested
-These are proved of every assessment that the library returns:
+These are proved of the library's verdicts and assessments:
 - A word is decodable only when the tutor's taught patterns, endings and spelling changes give exactly its letters, and exactly the sounds of one of its listed pronunciations.
 - A word is unknown exactly when the pronunciation list lacks it. Only decodable words and the student's sight words are counted as readable.
 - Teaching more patterns or sight words never lowers the count of readable words.
@@ -112,7 +112,7 @@ These are proved of every assessment that the library returns:
 
 These are only tested:
 - That a word which could be decoded is always found to be. The aligner is compared with a brute-force model on every short word of a small language, and endings are tested by example.
-- Reading the files, splitting the passage into words, and when a spelling change may apply.
+- Reading the files, looking a word up in the list, splitting the passage into words, and when a spelling change may apply.
 - Grouping and ranking the obstacles, breaking ties, listing the words that a lesson unlocks, and flagging second pronunciations.
 - The printed report and the command, including a book of 400,000 words against a list of 140,000.
 
