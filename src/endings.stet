@@ -50,6 +50,20 @@ spec fn stem_of(base: [u8], change: SpellingChange?) -> [u8] {
   }
 }
 
+// When a spelling change may apply. The letters are written out, and not taken from `is_vowel`, so
+// that a slip there can't change this too.
+spec fn may_change(base: [u8], change: SpellingChange?, ending: Ending) -> Bool {
+  last = base.last() else return change is none
+  is_consonant = last is 'b'..='d' | 'f'..='h' | 'j'..='n' | 'p'..='t' | 'v'..='x' | 'z'
+  is_before_vowel = ending.letters[0] is 'a' | 'e' | 'i' | 'o' | 'u' | 'y'
+  match change {
+    none => true
+    some(:doubling) => is_consonant and is_before_vowel
+    some(:drop_e) => last == 'e' and is_before_vowel
+    some(:y_to_i) => last == 'y'
+  }
+}
+
 // The base is a listed word, and adding some of the endings to it gives exactly this word.
 pub spec fn Breakdown.explains(
   self,
@@ -130,7 +144,10 @@ fn Breakdown.without(self, ending: Ending, change: SpellingChange?) -> Breakdown
 
 // Undoes a spelling change, or returns none if it couldn't have made this stem before this ending.
 fn base_of(stem: Str, ending: Ending, change: SpellingChange?) -> Text? {
-  claim if result is some(base) { stem_of(base.bytes, change) == stem.bytes }
+  claim every base: Text {
+    (result == base)
+      == (may_change(base.bytes, change, ending) and stem_of(base.bytes, change) == stem.bytes)
+  }
 
   is_before_vowel = is_vowel(ending.letters[0])
   match change {
@@ -143,7 +160,7 @@ fn base_of(stem: Str, ending: Ending, change: SpellingChange?) -> Text? {
 
 fn undoubled(stem: Str) -> Str? {
   [.., before, last] = stem.bytes else return none
-  if before == last and last.is_letter() and not is_vowel(last) {
+  if before == last and last is 'a'..='z' and not is_vowel(last) {
     stem[..stem.size - 1]
   } else {
     none

@@ -1,5 +1,6 @@
 import ./helpers { said }
 import ./patterns { Patterns }
+import ./source { BadLine }
 
 const ending_file = """
   -s    -s    S
@@ -47,6 +48,34 @@ test "a spelling change is undone and named" {
 test "a letter is doubled or dropped only before a vowel" {
   expect taken_apart("hopps", "HH AA P S").is_empty()
   expect taken_apart("hops", "HH OW P S").is_empty()
+}
+
+// Returns true if the word is seen as the base and the ending, supposing that their sounds fit.
+fn is_joined(base: Str, ending: Str, word: Str) -> Bool {
+  endings = Patterns.parse("ending -{ending} E").endings
+  breakdowns(word, said("B E"), endings, Lexicon.parse("{base} B")).size > 1
+}
+
+fn letters_where(holds: fn(Char) -> Bool fails BadLine) -> Text {
+  var found = ""
+  for letter in "abcdefghijklmnopqrstuvwxyzéñ2'".chars {
+    if holds(letter) { found.push_char(letter) }
+  }
+
+  found
+}
+
+test "each spelling change applies to just these last letters of a base" {
+  expect letters_where(c => is_joined("ho{c}", "ed", "ho{c}{c}ed")) == "bcdfghjklmnpqrstvwxz"
+  expect letters_where(c => is_joined("ho{c}", "ed", "ho{c}ped")) == "p"
+  expect letters_where(c => is_joined("hop{c}", "ing", "hoping")) == "e"
+  expect letters_where(c => is_joined("cr{c}", "ed", "cried")) == "iy"  // An i needs no change.
+}
+
+test "each spelling change applies before just these first letters of an ending" {
+  expect letters_where(c => is_joined("hop", "{c}d", "hopp{c}d")) == "aeiouy"
+  expect letters_where(c => is_joined("hope", "{c}d", "hop{c}d")) == "aeiouy"
+  expect letters_where(c => not is_joined("cry", "{c}d", "cri{c}d")) == ""
 }
 
 test "endings can be stacked" {
