@@ -1,4 +1,6 @@
 // Takes the endings off a word, so that they can be checked apart from its base.
+part proofs/endings
+
 import ./lexicon { Lexicon }
 import ./patterns { Ending }
 import ./sound { Sound }
@@ -64,7 +66,22 @@ spec fn may_change(base: [u8], change: SpellingChange?, ending: Ending) -> Bool 
   }
 }
 
-// The base is a listed word, and adding some of the endings to it gives exactly this word.
+// Each suffix in turn is added to a listed word, with a spelling change that may apply to it.
+spec fn can_take(base: [u8], sounds: [Sound], suffixes: [Suffix], lexicon: Lexicon) -> Bool {
+  first = suffixes.first() else return true
+  longer = stem_of(base, first.change) + first.ending.letters.bytes
+  is_listed(base, sounds, lexicon)
+    and may_change(base, first.change, first.ending)
+    and can_take(longer, sounds + first.ending.sounds, suffixes[1..], lexicon)
+}
+
+spec fn is_listed(letters: [u8], sounds: [Sound], lexicon: Lexicon) -> Bool {
+  any word: Text {
+    word.bytes == letters and any listed in lexicon.pronunciations(word) { listed == sounds }
+  }
+}
+
+// Adding some of the endings to the base, as the rules allow, gives exactly this word.
 pub spec fn Breakdown.explains(
   self,
   word: Str,
@@ -74,7 +91,7 @@ pub spec fn Breakdown.explains(
 ) -> Bool {
   spelled_with(@base.bytes, @suffixes) == word.bytes
     and said_with(@sounds, @suffixes) == sounds
-    and (@suffixes.is_empty() or lexicon.lists(@base, @sounds))
+    and can_take(@base.bytes, @sounds, @suffixes, lexicon)
     and every suffix in @suffixes { endings.has(suffix.ending) }
 }
 
@@ -87,25 +104,67 @@ pub fn breakdowns(
   lexicon: Lexicon,
 ) -> List<Breakdown> {
   claim every breakdown in result { breakdown.explains(word, sounds, endings, lexicon) }
+  claim every breakdown: Breakdown {
+    if breakdown.explains(word, sounds, endings, lexicon) { result.has(breakdown) }
+  }
 
   var found = List<Breakdown>()
   var layer: List<Breakdown> = [Breakdown { base: word, sounds, suffixes: [] }]
+  spec var depth = 0  // How many suffixes each breakdown in the layer has.
   while not layer.is_empty() {
+    invariant depth >= 0
     invariant every breakdown in layer { breakdown.explains(word, sounds, endings, lexicon) }
+    invariant every breakdown in found { breakdown.explains(word, sounds, endings, lexicon) }
+    invariant every breakdown: Breakdown {
+      if breakdown.explains(word, sounds, endings, lexicon) and breakdown.suffixes.size == depth {
+        layer.has(breakdown)
+      }
+    }
+
+    invariant every breakdown: Breakdown {
+      if breakdown.explains(word, sounds, endings, lexicon) and breakdown.suffixes.size < depth {
+        found.has(breakdown)
+      }
+    }
 
     next_layer = layer.flat_map(breakdown => breakdown.shorter_bases(endings, lexicon))
+    prove every breakdown: Breakdown {
+      if breakdown.explains(word, sounds, endings, lexicon)
+          and breakdown.suffixes.size == depth + 1 {
+        next_layer.has(breakdown)
+      }
+    } by {
+      has_longer_base(breakdown, word, sounds, endings, lexicon)
+    }
+
     found = layer + found
     layer = next_layer
+    spec depth += 1
+  }
+
+  prove every breakdown: Breakdown {
+    if breakdown.explains(word, sounds, endings, lexicon) { breakdown.suffixes.size < depth }
+  } by {
+    none_is_deeper(breakdown, depth, word, sounds, endings, lexicon)
   }
 
   found
 }
 
+// This is the other breakdown with one more ending taken off.
 spec fn Breakdown.refines(self, other: Breakdown, endings: [Ending], lexicon: Lexicon) -> Bool {
-  spelled_with(@base.bytes, @suffixes) == spelled_with(other.base.bytes, other.suffixes)
-    and said_with(@sounds, @suffixes) == said_with(other.sounds, other.suffixes)
+  first = @suffixes.first() else return false
+  endings.has(first.ending)
     and lexicon.lists(@base, @sounds)
-    and every suffix in @suffixes { endings.has(suffix.ending) or other.suffixes.has(suffix) }
+    and @lacks(first.ending, first.change, other)
+}
+
+// Adding this ending to the base, with this change, gives the other breakdown.
+spec fn Breakdown.lacks(self, ending: Ending, change: SpellingChange?, other: Breakdown) -> Bool {
+  @suffixes == [Suffix { ending, change }] + other.suffixes
+    and may_change(@base.bytes, change, ending)
+    and stem_of(@base.bytes, change) + ending.letters.bytes == other.base.bytes
+    and @sounds + ending.sounds == other.sounds
 }
 
 const changes: List<SpellingChange?> = [none, :doubling, :drop_e, :y_to_i]
@@ -113,6 +172,9 @@ const changes: List<SpellingChange?> = [none, :doubling, :drop_e, :y_to_i]
 // Takes one more ending off. What's left has to be a listed word, or bring would be br + ing.
 fn Breakdown.shorter_bases(self, endings: [Ending], lexicon: Lexicon) -> List<Breakdown> {
   claim every shorter in result { shorter.refines(self, endings, lexicon) }
+  claim every shorter: Breakdown {
+    if shorter.refines(self, endings, lexicon) { result.has(shorter) }
+  }
 
   var found = List<Breakdown>()
   for ending in endings {
@@ -126,10 +188,9 @@ fn Breakdown.shorter_bases(self, endings: [Ending], lexicon: Lexicon) -> List<Br
 }
 
 fn Breakdown.without(self, ending: Ending, change: SpellingChange?) -> Breakdown? {
-  claim if result is some(shorter) {
-    shorter.suffixes == [Suffix { ending, change }] + @suffixes
-      and spelled_with(shorter.base.bytes, shorter.suffixes) == spelled_with(@base.bytes, @suffixes)
-      and said_with(shorter.sounds, shorter.suffixes) == said_with(@sounds, @suffixes)
+  claim if result is some(shorter) { shorter.lacks(ending, change, self) }
+  claim every shorter: Breakdown {
+    if shorter.lacks(ending, change, self) { result == shorter }
   }
 
   stem = try @base.strip_suffix(ending.letters)

@@ -82,6 +82,16 @@ test "endings can be stacked" {
   expect taken_apart("helpers", "HH EH L P ER Z") == ["help -er -s", "helper -s"]
 }
 
+test "any number of endings can be stacked, while each step is a listed word" {
+  endings = Patterns.parse("-er -er ER").endings
+  lines = List.filled_by(30, count => "b{"er".repeat(count)} B{" ER".repeat(count)}")
+  (word, sounds) = ("b" + "er".repeat(30), said("B" + " ER".repeat(30)))
+  expect breakdowns(word, sounds, endings, Lexicon.parse(lines.join("\n")))[0].base == "b"
+
+  with_gap = Lexicon.parse(lines.filter(line => line != "ber B ER").join("\n"))
+  expect breakdowns(word, sounds, endings, with_gap)[0].base == "berer"
+}
+
 test "the base has to be a listed word" {
   expect taken_apart("bring", "B R IH NG").is_empty()
   expect taken_apart("ing", "IH NG").is_empty()
