@@ -3,8 +3,10 @@
 // A word can have exponentially many alignments, so they're kept as a graph, in which each path
 // from the word's start to its end is one. The graph is built from all of the patterns, and doesn't
 // depend on what has been taught, so one chart serves for every lesson that's tried.
+part proofs/chart
+
 import ./patterns { Patterns }
-import ./piece { Piece, first_pieces, is_made_from, letters_of, sounds_of }
+import ./piece { Piece, begins, first_pieces, is_made_from, letters_of, sounds_of }
 import ./sound { Sound }
 
 // How many bytes of the spelling, and how many sounds, have been accounted for.
@@ -36,8 +38,33 @@ pub spec fn Alignment.is_taught(self, taught: Set<Text>) -> Bool {
   every piece in @pieces { piece.is_taught(taught) }
 }
 
+pub spec fn Alignment.uses_only(self, patterns: Patterns) -> Bool {
+  every piece in @pieces { is_made_from(piece, patterns) }
+}
+
 pub spec fn Chart.uses_only(self, patterns: Patterns) -> Bool {
   every step in @steps { is_made_from(step.piece, patterns) }
+}
+
+// No way to align the word with these patterns has been left out.
+pub spec fn Chart.is_complete(self, patterns: Patterns) -> Bool {
+  every alignment: Alignment {
+    if alignment.accounts_for(@letters.bytes, @sounds) and alignment.uses_only(patterns) {
+      @has_path(alignment)
+    }
+  }
+}
+
+pub spec fn Chart.has_path(self, alignment: Alignment) -> Bool {
+  traces(@steps, start, @end(), alignment.pieces)
+}
+
+// Some of the steps, taken in order, lead from one position to the other by exactly these pieces.
+spec fn traces(steps: [Step], from: Position, to: Position, pieces: [Frozen<Piece>]) -> Bool {
+  first = steps.first() else return from == to and pieces.is_empty()
+  can_take = first.from == from and pieces.size > 0 and first.piece == pieces[0]
+  traces(steps[1..], from, to, pieces)
+    or (can_take and traces(steps[1..], first.to, to, pieces[1..]))
 }
 
 pub spec fn Chart.has_taught_path(self, taught: Set<Text>) -> Bool {
@@ -58,6 +85,7 @@ fn Chart.end(self) -> Position { Position { byte: @letters.size, sound: @sounds.
 pub fn Chart.new(patterns: Patterns, letters: Str, sounds: [Sound]) -> Chart {
   claim result.letters == letters and result.sounds == sounds
   claim result.uses_only(patterns)
+  claim result.is_complete(patterns) by { exploring_finds_every_path(result, patterns) }
 
   // For each place in the spelling, this has the positions there that some path has reached.
   var reached = List.filled(letters.size + 1, List<Position>())
@@ -65,8 +93,33 @@ pub fn Chart.new(patterns: Patterns, letters: Str, sounds: [Sound]) -> Chart {
 
   var steps = List<Step>()
   for byte in 0..letters.size {
+    invariant are_valid(steps, patterns, letters.bytes, sounds)
+    invariant are_in_order(steps) and every step in steps { step.from.byte < byte }
+    invariant reached.size == letters.size + 1 and is_index_of(reached, steps)
+    invariant every from: Position {
+      if from.byte < byte and reached[from.byte].has(from) {
+        has_all_from(steps, from, patterns, letters.bytes, sounds)
+      }
+    }
+
     next_steps = reached[byte].flat_map(from => steps_from(from, patterns, letters, sounds))
-    for step in next_steps { reached[step.to.byte].push_unique(step.to) }
+    prove every step in next_steps {
+      step.from.byte == byte and byte < step.to.byte <= letters.size
+    }
+
+    prove every from in reached[byte] {
+      has_all_from(next_steps, from, patterns, letters.bytes, sounds)
+    }
+
+    spec before = reached
+    for at, step in next_steps {
+      invariant reached.size == before.size
+        and every earlier in 0..=byte { reached[earlier] == before[earlier] }
+      invariant is_index_of(reached, steps) and is_index_of(reached, next_steps[..at])
+
+      reached[step.to.byte].push_unique(step.to)
+    }
+
     steps.append(next_steps)
   }
 
@@ -79,8 +132,25 @@ spec fn are_valid(steps: [Step], patterns: Patterns, letters: [u8], sounds: [Sou
   }
 }
 
+// There's a step for each piece that could come next at this position.
+spec fn has_all_from(
+  steps: [Step],
+  from: Position,
+  patterns: Patterns,
+  letters: [u8],
+  sounds: [Sound],
+) -> Bool {
+  from.byte <= letters.size and from.sound <= sounds.size and every piece: Piece {
+    if is_made_from(piece, patterns) and begins(piece, letters[from.byte..], sounds[from.sound..]) {
+      any step in steps { step.from == from and step.piece == Frozen.of(piece) }
+    }
+  }
+}
+
 fn steps_from(from: Position, patterns: Patterns, letters: [u8], sounds: [Sound]) -> List<Step> {
   claim are_valid(result, patterns, letters, sounds)
+  claim every step in result { step.from == from and from.byte < step.to.byte }
+  claim has_all_from(result, from, patterns, letters, sounds)
 
   first_pieces(patterns, letters[from.byte..], sounds[from.sound..]).map(piece => Step {
     from,
@@ -116,14 +186,16 @@ pub fn Chart.align(self, taught: Set<Text>) -> Alignment? {
       and (found.untaught_count == 0) == found.is_taught(taught)
   }
 
+  claim every alignment: Alignment {
+    if @has_path(alignment) { result is not none }
+  }
+
   claim every more: Set<Text> {
     if result is some(found) and found.is_taught(more) { @has_taught_path(more) }
   }
 
   claim every patterns: Patterns {
-    if result is some(found) and @uses_only(patterns) {
-      every piece in found.pieces { is_made_from(piece, patterns) }
-    }
+    if result is some(found) and @uses_only(patterns) { found.uses_only(patterns) }
   }
 
   // Working backward, this has the best alignment of the rest of the word from each position.
@@ -145,6 +217,10 @@ pub fn Chart.align(self, taught: Set<Text>) -> Alignment? {
       }
     }
 
+    invariant every from: Position, pieces: List<Frozen<Piece>> {
+      if traces(@steps[at..], from, @end(), pieces) { best.has(from) }
+    }
+
     rest = best.get(step.to) else continue
     untaught_count = step.piece.untaught_count(taught) + rest.untaught_count
     if best.get(step.from) is some(rival) and rival.untaught_count < untaught_count { continue }
@@ -162,22 +238,4 @@ spec fn Chart.finishes(self, from: Position, rest: Alignment, taught: Set<Text>)
     and every piece in rest.pieces {
       any step in @steps { step.piece == piece }
     }
-}
-
-pub proof fn teaching_keeps_paths(chart: Chart, taught: Set<Text>, more: Set<Text>) {
-  require more.has_all(taught)
-  claim if chart.has_taught_path(taught) { chart.has_taught_path(more) }
-
-  teaching_keeps_steps(chart.steps, start, chart.end(), taught, more)
-}
-
-proof fn teaching_keeps_steps(
-  steps: [Step],
-  from: Position,
-  to: Position,
-  taught: Set<Text>,
-  more: Set<Text>,
-) {
-  require more.has_all(taught)
-  claim if leads(steps, from, to, taught) { leads(steps, from, to, more) }
 }

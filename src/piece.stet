@@ -83,11 +83,25 @@ pub fn first_pieces(patterns: Patterns, letters: [u8], sounds: [Sound]) -> List<
     is_made_from(piece, patterns) and begins(piece, letters, sounds)
   }
 
+  claim every piece: Piece {
+    if is_made_from(piece, patterns) and begins(piece, letters, sounds) { result.has(piece) }
+  }
+
   var pieces = List<Piece>()
-  for outer in patterns.split {
+  for at, outer in patterns.split {
+    invariant every tried in patterns.split[..at] {
+      every inner in patterns.plain {
+        if begins(:split(tried, inner), letters, sounds) { pieces.has(:split(tried, inner)) }
+      }
+    }
+
     if not (letters.starts_with(outer.before) and sounds.starts_with(outer.sounds)) { continue }
     gap_letters = letters[outer.before.size..]
-    for inner in patterns.plain {
+    for inner_at, inner in patterns.plain {
+      invariant every tried in patterns.plain[..inner_at] {
+        if begins(:split(outer, tried), letters, sounds) { pieces.has(:split(outer, tried)) }
+      }
+
       if fits(inner, gap_letters, sounds[outer.sounds.size..])
           and gap_letters[inner.letters.size..].starts_with(outer.after) {
         pieces.push(:split(outer, inner))
@@ -95,7 +109,11 @@ pub fn first_pieces(patterns: Patterns, letters: [u8], sounds: [Sound]) -> List<
     }
   }
 
-  for pattern in patterns.plain {
+  for at, pattern in patterns.plain {
+    invariant every tried in patterns.plain[..at] {
+      if begins(:whole(tried), letters, sounds) { pieces.has(:whole(tried)) }
+    }
+
     if fits(pattern, letters, sounds) { pieces.push(:whole(pattern)) }
   }
 

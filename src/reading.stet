@@ -3,7 +3,6 @@ import ./chart { Alignment }
 import ./endings { Breakdown }
 import ./lexicon { Lexicon }
 import ./patterns { Patterns }
-import ./piece { is_made_from }
 import ./sound { Sound }
 
 // `sounds` are the whole word's, and `alignment` is of the breakdown's base.
@@ -16,7 +15,7 @@ pub spec fn Reading.accounts_for(self, word: Str, patterns: Patterns, lexicon: L
   lexicon.lists(word, @sounds)
     and @breakdown.explains(word, @sounds, patterns.endings, lexicon)
     and @alignment.accounts_for(@breakdown.base.bytes, @breakdown.sounds)
-    and every piece in @alignment.pieces { is_made_from(piece, patterns) }
+    and @alignment.uses_only(patterns)
 }
 
 pub spec fn Reading.is_taught(self, taught: Set<Text>) -> Bool {

@@ -1,0 +1,142 @@
+// Why a chart has every alignment, and keeps its paths as more is taught.
+part of chart
+
+spec fn are_in_order(steps: [Step]) -> Bool {
+  every later in 0..steps.size {
+    every earlier in 0..later { steps[earlier].from.byte <= steps[later].from.byte }
+  }
+}
+
+// Each position is filed under its own byte, and the start and every step's end are among them.
+spec fn is_index_of(reached: [List<Position>], steps: [Step]) -> Bool {
+  reached.size > 0
+    and reached[0].has(start)
+    and every byte, positions in reached {
+      every position in positions { position.byte == byte }
+    }
+    and every step in steps {
+      step.to.byte < reached.size and reached[step.to.byte].has(step.to)
+    }
+}
+
+// Wherever a path can get to, the chart has every step onward.
+spec fn Chart.is_explored(self, patterns: Patterns) -> Bool {
+  @goes_on_from(start, patterns) and every step in @steps { @goes_on_from(step.to, patterns) }
+}
+
+spec fn Chart.goes_on_from(self, from: Position, patterns: Patterns) -> Bool {
+  from.byte >= @letters.size or has_all_from(@steps, from, patterns, @letters.bytes, @sounds)
+}
+
+proof fn exploring_finds_every_path(chart: Chart, patterns: Patterns) {
+  require are_in_order(chart.steps), chart.is_explored(patterns)
+  claim chart.is_complete(patterns)
+
+  prove every alignment: Alignment {
+    if alignment.accounts_for(chart.letters.bytes, chart.sounds) and alignment.uses_only(patterns) {
+      chart.has_path(alignment)
+    }
+  } by {
+    the_rest_is_traced(chart, patterns, 0, start, alignment.pieces)
+  }
+}
+
+proof fn the_rest_is_traced(
+  chart: Chart,
+  patterns: Patterns,
+  at: Int,
+  from: Position,
+  pieces: [Frozen<Piece>],
+) {
+  require are_in_order(chart.steps), chart.is_explored(patterns), chart.goes_on_from(from, patterns)
+  require 0 <= at <= chart.steps.size,
+    every passed in 0..at { chart.steps[passed].from.byte < from.byte }
+  require from.byte <= chart.letters.size, from.sound <= chart.sounds.size
+  require pieces.flat_map(piece => letters_of(piece)) == chart.letters.bytes[from.byte..]
+  require pieces.flat_map(piece => sounds_of(piece)) == chart.sounds[from.sound..]
+  require every piece in pieces { is_made_from(piece, patterns) }
+  decreases pieces.size
+  claim traces(chart.steps[at..], from, chart.end(), pieces)
+
+  if pieces.is_empty() {
+    steps_can_be_skipped(chart.steps, at, chart.steps.size, from, chart.end(), pieces)
+  } else {
+    prove letters_of(pieces[0]).size > 0
+    prove letters_of(pieces[0]) + pieces[1..].flat_map(piece => letters_of(piece))
+      == chart.letters.bytes[from.byte..]
+    prove sounds_of(pieces[0]) + pieces[1..].flat_map(piece => sounds_of(piece))
+      == chart.sounds[from.sound..]
+    prove begins(pieces[0], chart.letters.bytes[from.byte..], chart.sounds[from.sound..])
+    prove any step in chart.steps { step.from == from and step.piece == pieces[0] }
+    if chart.steps.find_where(step => step.from == from and step.piece == pieces[0]) is some(next) {
+      prove chart.steps[next].to.byte == from.byte + letters_of(pieces[0]).size
+      prove chart.steps[next].to.sound == from.sound + sounds_of(pieces[0]).size
+      the_rest_is_traced(chart, patterns, next + 1, chart.steps[next].to, pieces[1..])
+      steps_can_be_skipped(chart.steps, at, next, from, chart.end(), pieces)
+    }
+  }
+}
+
+proof fn steps_can_be_skipped(
+  steps: [Step],
+  at: Int,
+  next: Int,
+  from: Position,
+  to: Position,
+  pieces: [Frozen<Piece>],
+) {
+  require 0 <= at <= next <= steps.size, traces(steps[next..], from, to, pieces)
+  decreases next - at
+  claim traces(steps[at..], from, to, pieces)
+
+  if at < next { steps_can_be_skipped(steps, at + 1, next, from, to, pieces) }
+}
+
+pub proof fn taught_alignment_is_a_taught_path(
+  chart: Chart,
+  alignment: Alignment,
+  taught: Set<Text>,
+) {
+  claim if chart.has_path(alignment) and alignment.is_taught(taught) {
+    chart.has_taught_path(taught)
+  }
+
+  taught_pieces_lead(chart.steps, start, chart.end(), alignment.pieces, taught)
+}
+
+proof fn taught_pieces_lead(
+  steps: [Step],
+  from: Position,
+  to: Position,
+  pieces: [Frozen<Piece>],
+  taught: Set<Text>,
+) {
+  claim if traces(steps, from, to, pieces) and every piece in pieces { piece.is_taught(taught) } {
+    leads(steps, from, to, taught)
+  }
+
+  if steps.size > 0 {
+    taught_pieces_lead(steps[1..], from, to, pieces, taught)
+    if pieces.size > 0 {
+      taught_pieces_lead(steps[1..], steps[0].to, to, pieces[1..], taught)
+    }
+  }
+}
+
+pub proof fn teaching_keeps_paths(chart: Chart, taught: Set<Text>, more: Set<Text>) {
+  require more.has_all(taught)
+  claim if chart.has_taught_path(taught) { chart.has_taught_path(more) }
+
+  teaching_keeps_steps(chart.steps, start, chart.end(), taught, more)
+}
+
+proof fn teaching_keeps_steps(
+  steps: [Step],
+  from: Position,
+  to: Position,
+  taught: Set<Text>,
+  more: Set<Text>,
+) {
+  require more.has_all(taught)
+  claim if leads(steps, from, to, taught) { leads(steps, from, to, more) }
+}
