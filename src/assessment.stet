@@ -1,11 +1,12 @@
 // Judges a whole passage for one student.
 import ./band { Band }
-import ./decoding { Student, Verdict }
+import ./decoding { Student, Verdict, routes_decide_readability }
 import ./lessons { Lesson }
 import ./lexicon { Lexicon }
 import ./next_lesson { Suggestion, is_best, suggest }
 import ./passage { Entry, Passage, readable_total, teaching_never_lowers_the_count }
 import ./patterns { Patterns }
+import ./reading { Reading }
 
 pub data Assessment {
   word_count: Size,
@@ -22,20 +23,27 @@ pub data Finding { spelling: Text, count: Int, verdict: Verdict, is_ambiguous: B
 // An untaught pattern, with the first lesson that teaches it and the words that wait for it.
 pub data Obstacle { name: Text, lesson: Int?, count: Int, words: List<Finding> }
 
-// A word is unknown exactly when it's unlisted, and is decodable only when taught patterns account
-// for all of its letters and sounds.
+// A word is unknown exactly when it's unlisted, and decodable exactly when taught patterns account
+// for all of its letters and sounds. It's irregular only if no patterns do, taught or not.
 pub spec fn Finding.is_honest(
   self,
   student: Student,
   patterns: Patterns,
   lexicon: Lexicon,
 ) -> Bool {
-  (@verdict is :unknown) == (not lexicon.has(@spelling)) and match @verdict {
-    :decodable(reading) =>
-      reading.accounts_for(@spelling, patterns, lexicon) and reading.is_taught(student.taught)
-    :sight => student.sight_words.has(@spelling)
-    else => true
-  }
+  (@verdict is :unknown) == (not lexicon.has(@spelling))
+    and (@verdict is :decodable(_)) == student.can_decode(@spelling, patterns, lexicon)
+    and @verdict.is_readable() == student.can_read(@spelling, patterns, lexicon)
+    and match @verdict {
+      :decodable(reading) =>
+        reading.accounts_for(@spelling, patterns, lexicon) and reading.is_taught(student.taught)
+      :sight => student.sight_words.has(@spelling)
+      :blocked(reading, _) => reading.accounts_for(@spelling, patterns, lexicon)
+      :irregular => every reading: Reading {
+        not reading.accounts_for(@spelling, patterns, lexicon)
+      }
+      :unknown => true
+    }
 }
 
 pub fn assess(passage: Passage, student: Student, sequence: [Lesson]) -> Assessment {
@@ -85,6 +93,8 @@ fn Finding.of(entry: Entry, student: Student) -> Finding {
     and result.verdict.is_readable() == entry.word.is_readable(student)
   claim every patterns: Patterns, lexicon: Lexicon {
     if entry.word.is_from(patterns, lexicon) { result.is_honest(student, patterns, lexicon) }
+  } by {
+    routes_decide_readability(entry.word, student, patterns, lexicon)
   }
 
   Finding {

@@ -1,5 +1,10 @@
 // Decides whether a student can read one word.
-import ./chart { Chart, teaching_keeps_paths }
+part proofs/decoding
+
+import ./chart {
+  Alignment, Chart, taught_alignment_is_a_taught_path, taught_path_is_a_taught_alignment,
+  teaching_keeps_paths,
+}
 import ./endings { Breakdown, breakdowns }
 import ./lexicon { Lexicon }
 import ./patterns { Patterns }
@@ -19,6 +24,18 @@ pub fn Student.after(self, names: Set<Text>) -> Student {
   claim identical(result.sight_words, @sight_words)
 
   Student { taught: @taught.union(names), sight_words: @sight_words }
+}
+
+// What it means to be able to read a word. It ranges over every possible reading, and so doesn't
+// depend on how the code searches for one.
+pub spec fn Student.can_read(self, spelling: Str, patterns: Patterns, lexicon: Lexicon) -> Bool {
+  lexicon.has(spelling) and (@sight_words.has(spelling) or @can_decode(spelling, patterns, lexicon))
+}
+
+pub spec fn Student.can_decode(self, spelling: Str, patterns: Patterns, lexicon: Lexicon) -> Bool {
+  any reading: Reading {
+    reading.accounts_for(spelling, patterns, lexicon) and reading.is_taught(@taught)
+  }
 }
 
 pub type Verdict =
@@ -44,6 +61,23 @@ type Route { sounds: List<Sound>, breakdown: Breakdown, chart: Chart }
 pub spec fn Word.is_from(self, patterns: Patterns, lexicon: Lexicon) -> Bool {
   @pronunciations == lexicon.pronunciations(@spelling)
     and every route in @routes { route.is_from(@spelling, patterns, lexicon) }
+    and every sounds in @pronunciations {
+      has_every_route(@routes, @spelling, sounds, patterns, lexicon)
+    }
+}
+
+spec fn has_every_route(
+  routes: [Route],
+  spelling: Str,
+  sounds: [Sound],
+  patterns: Patterns,
+  lexicon: Lexicon,
+) -> Bool {
+  every breakdown: Breakdown {
+    if breakdown.explains(spelling, sounds, patterns.endings, lexicon) {
+      any route in routes { route.sounds == sounds and route.breakdown == breakdown }
+    }
+  }
 }
 
 spec fn Route.is_from(self, spelling: Str, patterns: Patterns, lexicon: Lexicon) -> Bool {
@@ -51,6 +85,7 @@ spec fn Route.is_from(self, spelling: Str, patterns: Patterns, lexicon: Lexicon)
   lexicon.lists(spelling, @sounds)
     and @breakdown.explains(spelling, @sounds, patterns.endings, lexicon)
     and @chart.uses_only(patterns)
+    and @chart.is_complete(patterns)
 }
 
 // The spelling has to be normalized, as `words.split` returns it.
@@ -59,7 +94,11 @@ pub fn Word.new(spelling: Str, patterns: Patterns, lexicon: Lexicon) -> Word {
 
   pronunciations = lexicon.pronunciations(spelling)
   var routes = List<Route>()
-  for sounds in pronunciations {
+  for at, sounds in pronunciations {
+    invariant every done in pronunciations[..at] {
+      has_every_route(routes, spelling, done, patterns, lexicon)
+    }
+
     for breakdown in breakdowns(spelling, sounds, patterns.endings, lexicon) {
       chart = Chart.new(patterns, breakdown.base, breakdown.sounds)
       routes.push(Route { sounds, breakdown, chart })
@@ -75,9 +114,19 @@ pub fn Word.judge(self, student: Student) -> Verdict {
   claim if result is :sight { student.sight_words.has(@spelling) }
   claim if result is :decodable(reading) { reading.is_taught(student.taught) }
   claim every patterns: Patterns, lexicon: Lexicon {
-    if result is :decodable(reading) and @is_from(patterns, lexicon) {
+    if result is :decodable(reading) | :blocked(reading, _) and @is_from(patterns, lexicon) {
       reading.accounts_for(@spelling, patterns, lexicon)
     }
+  }
+
+  // No reading is overlooked.
+  claim every patterns: Patterns, lexicon: Lexicon, reading: Reading {
+    if @is_from(patterns, lexicon) and reading.accounts_for(@spelling, patterns, lexicon) {
+      result is not :irregular
+        and (result is :decodable(_) or not reading.is_taught(student.taught))
+    }
+  } by {
+    every_reading_has_a_route(self, reading, student.taught, patterns, lexicon)
   }
 
   // None of a word's obstacles has been taught, and teaching them is enough.
@@ -130,8 +179,16 @@ spec fn Word.is_decodable(self, taught: Set<Text>) -> Bool {
   any route in @routes { route.is_open(taught) }
 }
 
+spec fn Word.has_route_for(self, alignment: Alignment) -> Bool {
+  any route in @routes { route.chart.has_path(alignment) }
+}
+
 // Returns the best reading by each route that has one.
 fn Word.readings(self, taught: Set<Text>) -> List<Reading> {
+  claim every alignment: Alignment {
+    if @has_route_for(alignment) { not result.is_empty() }
+  }
+
   claim if @is_decodable(taught) {
     any reading in result { reading.is_taught(taught) }
   }
@@ -165,6 +222,10 @@ fn Route.can_be_taken(self, taught: Set<Text>) -> Bool {
 
 fn Route.reading(self, taught: Set<Text>) -> Reading? {
   claim @is_open(taught) == (result is some(reading) and reading.is_taught(taught))
+  claim every alignment: Alignment {
+    if @chart.has_path(alignment) { result is not none }
+  }
+
   claim every more: Set<Text> {
     if result is some(reading) and reading.is_taught(more) { @is_open(more) }
   }
@@ -180,15 +241,4 @@ fn Route.reading(self, taught: Set<Text>) -> Reading? {
 
 pub spec fn Student.knows_all_of(self, other: Student) -> Bool {
   @taught.has_all(other.taught) and @sight_words.has_all(other.sight_words)
-}
-
-pub proof fn teaching_loses_no_word(word: Word, before: Student, after: Student) {
-  require after.knows_all_of(before)
-  claim if word.is_readable(before) { word.is_readable(after) }
-
-  prove every route in word.routes {
-    if route.is_open(before.taught) { route.is_open(after.taught) }
-  } by {
-    teaching_keeps_paths(route.chart, before.taught, after.taught)
-  }
 }

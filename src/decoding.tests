@@ -69,6 +69,12 @@ test "either pronunciation will do" {
   expect verdict("live", "l ve short-i") == "decodable by l short-i ve"
 }
 
+test "a word's last pronunciation is tried, however many come before it" {
+  lexicon = Lexicon.parse(List.filled_by(50, count => "a A{" B".repeat(49 - count)}").join("\n"))
+  student = Student { taught: names("a") }
+  expect Word.new("a", Patterns.parse("a a A"), lexicon).judge(student) is :decodable(_)
+}
+
 test "a sight word counts as one only until it can be sounded out" {
   expect verdict("said", "s d") == "irregular"
   expect verdict("said", "s d", sight: "said") == "sight"

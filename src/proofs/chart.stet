@@ -123,6 +123,66 @@ proof fn taught_pieces_lead(
   }
 }
 
+// Returns the alignment along one taught path, if the chart has any.
+pub spec fn Chart.taught_alignment(self, taught: Set<Text>) -> Alignment {
+  Alignment { pieces: pieces_along(@steps, start, @end(), taught), untaught_count: 0 }
+}
+
+spec fn pieces_along(
+  steps: [Step],
+  from: Position,
+  to: Position,
+  taught: Set<Text>,
+) -> [Frozen<Piece>] {
+  claim result.size <= steps.size
+  claim every piece in result {
+    any step in steps { step.piece == piece }
+  }
+
+  first = steps.first() else return []
+  if leads(steps[1..], from, to, taught) { return pieces_along(steps[1..], from, to, taught) }
+  [first.piece] + pieces_along(steps[1..], first.to, to, taught)
+}
+
+pub proof fn taught_path_is_a_taught_alignment(
+  chart: Chart,
+  taught: Set<Text>,
+  patterns: Patterns,
+) {
+  spec alignment = chart.taught_alignment(taught)
+
+  require chart.has_taught_path(taught), chart.uses_only(patterns)
+
+  claim alignment.accounts_for(chart.letters.bytes, chart.sounds)
+  claim alignment.is_taught(taught) and alignment.uses_only(patterns)
+
+  path_spells_the_rest(chart.steps, start, chart.end(), taught, chart.letters.bytes, chart.sounds)
+}
+
+proof fn path_spells_the_rest(
+  steps: [Step],
+  from: Position,
+  to: Position,
+  taught: Set<Text>,
+  letters: [u8],
+  sounds: [Sound],
+) {
+  spec pieces = pieces_along(steps, from, to, taught)
+
+  require leads(steps, from, to, taught), to.byte == letters.size, to.sound == sounds.size
+  require every step in steps { covers(step, letters, sounds) }
+  require from.byte <= letters.size, from.sound <= sounds.size
+
+  claim pieces.flat_map(piece => letters_of(piece)) == letters[from.byte..]
+  claim pieces.flat_map(piece => sounds_of(piece)) == sounds[from.sound..]
+  claim every piece in pieces { piece.is_taught(taught) }
+
+  if steps.size > 0 {
+    next = if leads(steps[1..], from, to, taught) { from } else { steps[0].to }
+    path_spells_the_rest(steps[1..], next, to, taught, letters, sounds)
+  }
+}
+
 pub proof fn teaching_keeps_paths(chart: Chart, taught: Set<Text>, more: Set<Text>) {
   require more.has_all(taught)
   claim if chart.has_taught_path(taught) { chart.has_taught_path(more) }

@@ -1,0 +1,75 @@
+// Why a word's routes stand for all of its possible readings.
+part of decoding
+
+pub proof fn routes_decide_readability(
+  word: Word,
+  student: Student,
+  patterns: Patterns,
+  lexicon: Lexicon,
+) {
+  require word.is_from(patterns, lexicon)
+  claim word.is_readable(student) == student.can_read(word.spelling, patterns, lexicon)
+
+  prove every reading: Reading {
+    if reading.accounts_for(word.spelling, patterns, lexicon)
+        and reading.is_taught(student.taught) {
+      word.is_decodable(student.taught)
+    }
+  } by {
+    every_reading_has_a_route(word, reading, student.taught, patterns, lexicon)
+  }
+
+  prove every route in word.routes {
+    if route.is_open(student.taught) { student.can_decode(word.spelling, patterns, lexicon) }
+  } by {
+    open_route_has_a_reading(route, word.spelling, student, patterns, lexicon)
+  }
+}
+
+proof fn every_reading_has_a_route(
+  word: Word,
+  reading: Reading,
+  taught: Set<Text>,
+  patterns: Patterns,
+  lexicon: Lexicon,
+) {
+  require word.is_from(patterns, lexicon), reading.accounts_for(word.spelling, patterns, lexicon)
+  claim not word.pronunciations.is_empty() and word.has_route_for(reading.alignment)
+  claim if reading.is_taught(taught) { word.is_decodable(taught) }
+
+  unfold reading.accounts_for(word.spelling, patterns, lexicon)
+  prove has_every_route(word.routes, word.spelling, reading.sounds, patterns, lexicon)
+  if word.routes.first_where(each => each.breakdown == reading.breakdown) is some(route) {
+    unfold route.is_from(word.spelling, patterns, lexicon)
+    prove route.chart.has_path(reading.alignment)
+    taught_alignment_is_a_taught_path(route.chart, reading.alignment, taught)
+  }
+}
+
+proof fn open_route_has_a_reading(
+  route: Route,
+  spelling: Str,
+  student: Student,
+  patterns: Patterns,
+  lexicon: Lexicon,
+) {
+  require route.is_from(spelling, patterns, lexicon), route.is_open(student.taught)
+  claim student.can_decode(spelling, patterns, lexicon)
+
+  unfold route.is_from(spelling, patterns, lexicon)
+  taught_path_is_a_taught_alignment(route.chart, student.taught, patterns)
+  alignment = route.chart.taught_alignment(student.taught)
+  reading = Reading { sounds: route.sounds, breakdown: route.breakdown, alignment }
+  prove reading.accounts_for(spelling, patterns, lexicon) and reading.is_taught(student.taught)
+}
+
+pub proof fn teaching_loses_no_word(word: Word, before: Student, after: Student) {
+  require after.knows_all_of(before)
+  claim if word.is_readable(before) { word.is_readable(after) }
+
+  prove every route in word.routes {
+    if route.is_open(before.taught) { route.is_open(after.taught) }
+  } by {
+    teaching_keeps_paths(route.chart, before.taught, after.taught)
+  }
+}
