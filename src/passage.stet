@@ -1,5 +1,7 @@
 // A passage's words, prepared once so that they can be judged for any student.
-import ./decoding { Student, Word, teaching_loses_no_word }
+part proofs/passage
+
+import ./decoding { Student, Word, routes_decide_readability, teaching_loses_no_word }
 import ./lexicon { Lexicon }
 import ./patterns { Patterns }
 import ./words
@@ -18,20 +20,28 @@ pub spec fn Passage.is_from(self, patterns: Patterns, lexicon: Lexicon) -> Bool 
   every entry in @entries { entry.word.is_from(patterns, lexicon) }
 }
 
+// Each different spelling has one entry, which says how many times it appears.
+pub spec fn Passage.counts(self, spellings: [Text]) -> Bool {
+  @word_count == spellings.size
+    and every entry in @entries { entry.count == spellings.count_of(entry.word.spelling) }
+    and every spelling in spellings {
+      @entries.count(entry => entry.word.spelling == spelling) == 1
+    }
+}
+
 pub fn Passage.new(text: Str, patterns: Patterns, lexicon: Lexicon) -> Passage {
-  claim if succeeds { result.is_from(patterns, lexicon) }
+  claim fails == words.split(text).is_empty()
+  claim if succeeds {
+    result.counts(words.split(text)) and result.is_from(patterns, lexicon)
+  }
 
   Passage.of_words(words.split(text), patterns, lexicon)
 }
 
 fn Passage.of_words(spellings: [Text], patterns: Patterns, lexicon: Lexicon) -> Passage {
   claim fails == spellings.is_empty()
-  claim if succeeds { result.word_count == spellings.size }
   claim if succeeds {
-    every entry in result.entries {
-      entry.count == spellings.count_of(entry.word.spelling)
-        and entry.word.is_from(patterns, lexicon)
-    }
+    result.counts(spellings) and result.is_from(patterns, lexicon)
   }
 
   if spellings.is_empty() { fail NoWords {} }
@@ -69,15 +79,4 @@ pub fn Passage.readable_count(self, student: Student) -> Size {
   }
 
   count
-}
-
-pub proof fn teaching_never_lowers_the_count(passage: Passage, before: Student, after: Student) {
-  require after.knows_all_of(before)
-  claim readable_total(passage.entries, before) <= readable_total(passage.entries, after)
-
-  prove every entry in passage.entries {
-    if entry.word.is_readable(before) { entry.word.is_readable(after) }
-  } by {
-    teaching_loses_no_word(entry.word, before, after)
-  }
 }

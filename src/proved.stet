@@ -1,0 +1,71 @@
+// The rules that span several of the library's calls, from a text to its assessment. They're stated
+// of the text's running words and of `Student.can_read`, and not of the routes that the code kept.
+import ./assessment { assess }
+import ./decoding { Student }
+import ./lessons { Lesson }
+import ./lexicon { Lexicon }
+import ./passage { Passage }
+import ./patterns { Patterns }
+import ./words
+
+spec fn readable_in(
+  spellings: [Text],
+  student: Student,
+  patterns: Patterns,
+  lexicon: Lexicon,
+) -> Int {
+  spellings.count(spelling => student.can_read(spelling, patterns, lexicon))
+}
+
+pub proof fn every_word_is_counted_once(
+  text: Str,
+  student: Student,
+  sequence: [Lesson],
+  patterns: Patterns,
+  lexicon: Lexicon,
+) {
+  spec spellings = words.split(text)
+
+  claim if Passage.new(text, patterns, lexicon) returns passage
+      and assess(passage, student, sequence) returns found {
+    found.word_count == spellings.size
+      and found.readable_count == readable_in(spellings, student, patterns, lexicon)
+  }
+}
+
+pub proof fn no_lesson_unlocks_more(
+  text: Str,
+  student: Student,
+  sequence: [Lesson],
+  at: Size,
+  patterns: Patterns,
+  lexicon: Lexicon,
+) {
+  spec spellings = words.split(text)
+  spec later = student.after(sequence[at].teaches)
+
+  require at < sequence.size
+
+  claim if Passage.new(text, patterns, lexicon) returns passage
+      and assess(passage, student, sequence) returns found {
+    readable_in(spellings, later, patterns, lexicon)
+      <= found.readable_count + (found.suggestion?.gain else 0)
+  }
+}
+
+pub proof fn the_named_lesson_unlocks_what_it_says(
+  text: Str,
+  student: Student,
+  sequence: [Lesson],
+  patterns: Patterns,
+  lexicon: Lexicon,
+) {
+  spec spellings = words.split(text)
+
+  claim if Passage.new(text, patterns, lexicon) returns passage
+      and assess(passage, student, sequence) returns found
+      and found.suggestion is some(best) {
+    readable_in(spellings, student.after(best.lesson.teaches), patterns, lexicon)
+      == found.readable_count + best.gain
+  }
+}
