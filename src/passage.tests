@@ -27,3 +27,28 @@ test "no pattern lowers the count, whatever was taught before it" {
     expect passage.readable_count(Student { taught: names("{before} {name}") }) >= count
   }
 }
+
+test "a new line takes no word away, wherever it goes and whether or not it's taught" {
+  // Each is a rival to a line that the passage needs: a longer match, or another use of its name
+  // or its spelling.
+  (name, rule) = each(
+    ("new", "ap AE P"),
+    ("new", "a EY"),
+    ("new", "t silent"),
+    ("new", "sh SH"),
+    ("new", "a_e AE"),
+    ("new", "-ed D"),
+    ("new", "-ped T"),
+    ("short-a", "a AA"),
+    ("long-a", "a_e AA"),
+    ("-ed", "-ed IH D"),
+  )
+  taught = names("m t p short-a short-i sh long-a x -ed doubling {each("", name)}")
+  for at in 0..=tiny_patterns.lines().size {
+    var lines = tiny_patterns.lines().map(line => "{line}")
+    lines.insert(at, "{name} {rule}")
+    more = Patterns.parse(lines.join("\n"))
+    passage = Passage.new("mat tapped tip mashed ship tape tax", more, Lexicon.parse(tiny_words))
+    expect passage.readable_count(Student { taught }) == 7
+  }
+}

@@ -34,7 +34,16 @@ pub fn Patterns.has_name(self, name: Str) -> Bool {
     or @endings.any(ending => ending.name == name)
 }
 
+pub spec fn Patterns.has_all_of(self, other: Patterns) -> Bool {
+  every pattern in other.plain { @plain.has(pattern) }
+    and every pattern in other.split { @split.has(pattern) }
+    and every ending in other.endings { @endings.has(ending) }
+}
+
 fn Patterns.add_line(edit self, line: Line) {
+  // A line never replaces an earlier one, even if they share a name or a spelling.
+  claim @has_all_of(old self)
+
   fields = unicode.words(line.text)
   [name, written, _, ..] = fields else fail line.error(:incomplete_pattern)
   spelling = Spelling.parse(words.normalize(written)) else fail line.error(:bad_spelling(written))

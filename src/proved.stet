@@ -1,7 +1,7 @@
 // The rules that span several of the library's calls, from a text to its assessment. They're stated
 // of the text's running words and of `Student.can_read`, and not of the routes that the code kept.
 import ./assessment { assess }
-import ./decoding { Student }
+import ./decoding { Student, new_patterns_lose_no_word }
 import ./lessons { Lesson }
 import ./lexicon { Lexicon }
 import ./passage { Passage }
@@ -67,5 +67,31 @@ pub proof fn the_named_lesson_unlocks_what_it_says(
       and found.suggestion is some(best) {
     readable_in(spellings, student.after(best.lesson.teaches), patterns, lexicon)
       == found.readable_count + best.gain
+  }
+}
+
+// The tutor may add patterns, in any order, and teach some or none of them.
+pub proof fn new_patterns_never_hurt(
+  text: Str,
+  before: Student,
+  after: Student,
+  sequence: [Lesson],
+  new_sequence: [Lesson],
+  patterns: Patterns,
+  more: Patterns,
+  lexicon: Lexicon,
+) {
+  require after.knows_all_of(before), more.has_all_of(patterns)
+  claim if Passage.new(text, patterns, lexicon) returns passage
+      and assess(passage, before, sequence) returns earlier
+      and Passage.new(text, more, lexicon) returns redone
+      and assess(redone, after, new_sequence) returns later {
+    earlier.readable_count <= later.readable_count
+  }
+
+  prove every spelling in words.split(text) {
+    if before.can_read(spelling, patterns, lexicon) { after.can_read(spelling, more, lexicon) }
+  } by {
+    new_patterns_lose_no_word(spelling, before, after, patterns, more, lexicon)
   }
 }

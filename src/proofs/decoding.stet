@@ -73,3 +73,21 @@ pub proof fn teaching_loses_no_word(word: Word, before: Student, after: Student)
     teaching_keeps_paths(route.chart, before.taught, after.taught)
   }
 }
+
+pub proof fn new_patterns_lose_no_word(
+  spelling: Str,
+  before: Student,
+  after: Student,
+  patterns: Patterns,
+  more: Patterns,
+  lexicon: Lexicon,
+) {
+  require after.knows_all_of(before), more.has_all_of(patterns)
+  claim if before.can_read(spelling, patterns, lexicon) { after.can_read(spelling, more, lexicon) }
+
+  prove every reading: Reading {
+    if reading.accounts_for(spelling, patterns, lexicon) and reading.is_taught(before.taught) {
+      reading.accounts_for(spelling, more, lexicon) and reading.is_taught(after.taught)
+    }
+  }
+}
