@@ -46,12 +46,58 @@ pub spec fn Finding.is_honest(
     }
 }
 
+pub spec fn Finding.needs(self, name: Str) -> Bool {
+  @verdict is :blocked(_, needs) and needs.has(name)
+}
+
+// The finding is of this entry's word. If that's blocked, nothing that it needs has been taught,
+// and teaching it all is enough.
+pub spec fn Finding.is_about(self, entry: Entry, student: Student) -> Bool {
+  @spelling == entry.word.spelling
+    and @count == entry.count
+    and if @verdict is :blocked(_, needs) {
+      not needs.has_any(student.taught) and every later: Student {
+        if later.knows_all_of(student) and later.taught.has_all(needs) {
+          entry.word.is_readable(later)
+        }
+      }
+    } else {
+      true
+    }
+}
+
+// There's one obstacle for each thing that some word needs, and the worst come first.
+pub spec fn are_obstacles_of(
+  obstacles: [Obstacle],
+  findings: [Finding],
+  sequence: [Lesson],
+) -> Bool {
+  every obstacle in obstacles { obstacle.is_true_of(findings, sequence) }
+    and every name: Text {
+      obstacles.any(obstacle => obstacle.name == name)
+        == findings.any(finding => finding.needs(name))
+    }
+    and every at, obstacle in obstacles {
+      every earlier in 0..at { obstacles[earlier].name != obstacle.name }
+    }
+    and every at in 1..obstacles.size { obstacles[at - 1].count >= obstacles[at].count }
+}
+
+spec fn Obstacle.is_true_of(self, findings: [Finding], sequence: [Lesson]) -> Bool {
+  identical(@words, findings.filter(finding => finding.needs(@name)))
+    and @count == @words.sum(finding => finding.count)
+    and @lesson == sequence.first_where(lesson => lesson.teaches.has(@name))?.number
+}
+
 pub fn assess(passage: Passage, student: Student, sequence: [Lesson]) -> Assessment {
   claim result.word_count == passage.word_count
   claim result.word_count == result.findings.sum(finding => finding.count)
   claim result.readable_count == readable_total(passage.entries, student)
   claim result.readable_count
     == result.findings.sum(finding => if finding.verdict.is_readable() { finding.count } else { 0 })
+  claim result.findings.size == passage.entries.size
+    and every at, entry in passage.entries { result.findings[at].is_about(entry, student) }
+  claim are_obstacles_of(result.obstacles, result.findings, sequence)
   claim is_best(result.suggestion, passage, student, sequence)
   claim result.band == Band.of(result.readable_count, result.word_count)
   claim every patterns: Patterns, lexicon: Lexicon {
@@ -89,7 +135,7 @@ pub proof fn teaching_never_hurts(
 }
 
 fn Finding.of(entry: Entry, student: Student) -> Finding {
-  claim result.count == entry.count
+  claim result.is_about(entry, student)
     and result.verdict.is_readable() == entry.word.is_readable(student)
   claim every patterns: Patterns, lexicon: Lexicon {
     if entry.word.is_from(patterns, lexicon) { result.is_honest(student, patterns, lexicon) }
@@ -106,13 +152,9 @@ fn Finding.of(entry: Entry, student: Student) -> Finding {
 }
 
 fn obstacles_in(findings: [Finding], sequence: [Lesson]) -> List<Obstacle> {
-  var waiting = Map<Text, List<Finding>>()
-  for finding in findings {
-    :blocked(_, needs) = finding.verdict else continue
-    for name in needs { waiting.get_or_insert(name, []).push(finding) }
-  }
+  claim are_obstacles_of(result, findings, sequence)
 
-  var obstacles = waiting.map((name, words) => Obstacle {
+  var obstacles = waiting_words(findings).map((name, words) => Obstacle {
     name,
     lesson: sequence.first_where(lesson => lesson.teaches.has(name))?.number,
     count: words.sum(finding => finding.count),
@@ -121,4 +163,39 @@ fn obstacles_in(findings: [Finding], sequence: [Lesson]) -> List<Obstacle> {
 
   obstacles.sort_by(obstacle => -obstacle.count)
   obstacles
+}
+
+// Groups the blocked words under each name that they need.
+fn waiting_words(findings: [Finding]) -> Map<Text, List<Finding>> {
+  claim every name, words in result {
+    not words.is_empty() and identical(words, findings.filter(finding => finding.needs(name)))
+  }
+
+  claim every name: Text {
+    result.has(name) == any finding in findings { finding.needs(name) }
+  }
+
+  var waiting = Map<Text, List<Finding>>()
+  for at, finding in findings {
+    invariant every _, words in waiting { not words.is_empty() }
+    invariant every key: Text {
+      identical(waiting.get(key) else [], findings[..at].filter(each => each.needs(key)))
+    }
+
+    :blocked(_, needs) = finding.verdict else continue
+    for name in needs {
+      invariant every _, words in waiting { not words.is_empty() }
+      invariant every key: Text {
+        identical(
+          waiting.get(key) else [],
+          findings[..at].filter(each => each.needs(key))
+            + if needs.has(key) and not _rest.has(key) { [finding] } else { [] },
+        )
+      }
+
+      waiting.get_or_insert(name, []).push(finding)
+    }
+  }
+
+  waiting
 }

@@ -18,3 +18,13 @@ test "obstacles are ranked by running words, and name their first lesson" {
 test "a sight word is no obstacle" {
   expect assessed("tap the ship", through: 1, sight: "the ship").obstacles.is_empty()
 }
+
+test "a word is listed under everything that it needs, and ties keep the passage's order" {
+  expect assessed("tapped", through: 0).obstacles.map(obstacle => obstacle.summary()) == [
+    "t in 1: 1 of tapped",
+    "short-a in 1: 1 of tapped",
+    "p in 1: 1 of tapped",
+    "doubling in 5: 1 of tapped",
+    "-ed in 5: 1 of tapped",
+  ]
+}

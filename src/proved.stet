@@ -1,7 +1,7 @@
 // The rules that span several of the library's calls, from a text to its assessment. They're stated
 // of the text's running words and of `Student.can_read`, and not of the routes that the code kept.
 import ./assessment { assess }
-import ./decoding { Student, new_patterns_lose_no_word }
+import ./decoding { Student, new_patterns_lose_no_word, routes_decide_readability }
 import ./lessons { Lesson }
 import ./lexicon { Lexicon }
 import ./passage { Passage }
@@ -93,5 +93,42 @@ pub proof fn new_patterns_never_hurt(
     if before.can_read(spelling, patterns, lexicon) { after.can_read(spelling, more, lexicon) }
   } by {
     new_patterns_lose_no_word(spelling, before, after, patterns, more, lexicon)
+  }
+}
+
+pub proof fn teaching_the_listed_obstacles_is_enough(
+  passage: Passage,
+  student: Student,
+  later: Student,
+  sequence: [Lesson],
+  at: Size,
+  patterns: Patterns,
+  lexicon: Lexicon,
+) {
+  require passage.is_from(patterns, lexicon), at < passage.entries.size, later.knows_all_of(student)
+  claim if assess(passage, student, sequence) returns found
+      and found.findings[at].verdict is :blocked(_, _)
+      and every obstacle in found.obstacles {
+        later.taught.has(obstacle.name)
+          or every word in obstacle.words { word.spelling != found.findings[at].spelling }
+      } {
+    later.can_read(found.findings[at].spelling, patterns, lexicon)
+  }
+
+  routes_decide_readability(passage.entries[at].word, later, patterns, lexicon)
+  if assess(passage, student, sequence) returns found
+      and found.findings[at].verdict is :blocked(_, needs) {
+    finding = found.findings[at]
+    prove finding.is_about(passage.entries[at], student)
+    prove every name in needs { finding.needs(name) }
+    prove every name in needs {
+      any obstacle in found.obstacles { obstacle.name == name }
+    }
+
+    prove every obstacle in found.obstacles {
+      if needs.has(obstacle.name) {
+        any word in obstacle.words { word.spelling == finding.spelling }
+      }
+    }
   }
 }
