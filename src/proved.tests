@@ -1,0 +1,123 @@
+// Tries the rules on made-up courses, from the tutor's files to the printed report. That covers the
+// code on both sides of the proofs, and the definitions that the claims are stated in.
+import random
+import ./assessment { Assessment }
+import ./model { Course, all_names }
+import ./report
+
+data Case { course: Course, taught: List<Text>, sight: List<Text>, story: List<Text> }
+
+fn Case.new(seed: u64) -> Case {
+  var rng = random.new(seed)
+  course = Course.new(edit rng)
+  var story: List<Text> = ["bab"]  // It's easy to sound out, and seldom listed.
+  for word in course.listings { story.grow_by(rng.below(3), word.spelling) }
+  rng.shuffle(edit story)
+
+  progress = rng.below(8)
+  taught = all_names.filter(_ => rng.below(7) < progress)
+  Case { course, taught, sight: story.filter(_ => rng.below(10) == 0), story }
+}
+
+fn Case.assessed(self) -> Assessment {
+  rules = Patterns.parse(@course.pattern_file())
+  story = Passage.new(@story.join(" "), rules, Lexicon.parse(@course.word_file()))
+  student = Student { taught: Set.of(@taught), sight_words: words.parse_list(@sight.join("\n")) }
+  assess(story, student, lessons.parse(@course.lesson_file(), rules))
+}
+
+fn Case.verdict(self, word: Str) -> Str {
+  attempts = @course.attempts(word, @taught)
+  if attempts.is_empty() { return "unknown" }
+  if attempts.has(true) { return "decodable" }
+  if @sight.has(word) { return "known by sight" }
+  if @course.attempts(word, all_names).has(true) { "not taught yet" } else { "irregular" }
+}
+
+const verdicts = ["decodable", "known by sight", "not taught yet", "irregular", "unknown"]
+
+test "the made-up cases have every verdict, and the hard kinds of word" {
+  cases = List.filled_by(30, seed => Case.new(u64(seed)))
+  for verdict in verdicts {
+    expect cases.any(case => case.story.any(word => case.verdict(word) == verdict))
+  }
+
+  findings = cases.flat_map(case => case.assessed().findings)
+  readings = findings.filter_map(found => if found.verdict is :decodable(how) { how } else { none })
+  expect findings.any(finding => finding.is_ambiguous)
+  expect findings.any(finding => finding.verdict is :blocked(_, needs) and needs.size >= 4)
+  expect readings.any(how => how.breakdown.suffixes.size >= 3)
+  for name in all_names { expect readings.any(how => how.names().has(name)) }
+}
+
+test "each verdict and printed count agrees with the model" (seed: u64) {
+  case = Case.new(seed)
+  found = case.assessed()
+  expect found.findings.map(finding => finding.spelling) == Set.of(case.story).keys()
+  for finding in found.findings {
+    expect case.verdict(finding.spelling) == match finding.verdict {
+      :decodable(_) => "decodable"
+      :sight => "known by sight"
+      :blocked(_, _) => "not taught yet"
+      :irregular => "irregular"
+      :unknown => "unknown"
+    }
+
+    attempts = case.course.attempts(finding.spelling, case.taught)
+    is_mixed = attempts.has(true) and attempts.has(false)
+    expect finding.is_ambiguous == (is_mixed and not case.sight.has(finding.spelling))
+  }
+
+  text = report.of_passage(found)
+  expected = case.story.map(word => case.verdict(word))
+  for verdict in verdicts {
+    expect text.contains(" {expected.count(each => each == verdict)}  {verdict}\n")
+  }
+
+  readable = expected.count(verdict => verdict is "decodable" | "known by sight")
+  expect text.contains("Readable: {readable} of {case.story.size} word")
+}
+
+test "the named lesson and its words agree with the model" (seed: u64) {
+  case = Case.new(seed)
+  blocked = case.story.filter(word => case.verdict(word) == "not taught yet")
+  var expected: (Int, Int, List<Text>)? = none
+  for at, names in case.course.lessons {
+    unlocked = blocked.filter(word => case.course.attempts(word, case.taught + names).has(true))
+    if unlocked.size > (expected?.1 else 0) {
+      expected = (at + 1, unlocked.size, Set.of(unlocked).keys())
+    }
+  }
+
+  expect case.assessed().suggestion.map(best => (best.lesson.number, best.gain, best.words))
+    == expected
+}
+
+// Reads a report as the tutor would, and returns the obstacles that each word is printed under.
+fn printed_obstacles(text: Str) -> Map<Text, List<Text>> {
+  var found = Map<Text, List<Text>>(), obstacle: Str? = none
+  for line in text.lines() {
+    if not line.starts_with("  ") {
+      obstacle = line.strip_prefix("Obstacle: ").map(rest => rest.cut(' ').0)
+    } else if obstacle is some(name) {
+      for item in line.words() {
+        found.get_or_insert(item.trim_suffix(",").cut_text("×").0, []).push(name)
+      }
+    }
+  }
+
+  found
+}
+
+test "teaching the obstacles that are printed for a word unlocks it" (seed: u64) {
+  case = Case.new(seed)
+  printed = printed_obstacles(report.of_passage(case.assessed()))
+  for word in case.story {
+    expect printed.has(word) == (case.verdict(word) == "not taught yet")
+  }
+
+  for word, names in printed {
+    expect not names.any(name => case.taught.has(name))
+    expect case.course.attempts(word, case.taught + names).has(true)
+  }
+}
