@@ -11,6 +11,11 @@ pub data NoSuchLesson { number: Int, lesson_count: Int }
 
 // Reads lines such as "Magic e: long-a long-i", in teaching order.
 pub fn parse(file: Str, patterns: Patterns) -> List<Lesson> {
+  // `taught` goes by these numbers, so a wrong one would credit the student with a later lesson.
+  claim if succeeds {
+    every at, lesson in result { lesson.number == at + 1 }
+  }
+
   var sequence = List<Lesson>()
   for line in source.lines(file) {
     (title, some(rest)) = line.text.cut_last(':') else fail line.error(:incomplete_lesson)

@@ -24,6 +24,24 @@ test "words are never empty, and hold no spaces" (text: Text) {
   for word in split(text) { expect unicode.words(word) == [word[..]] }
 }
 
+table Sample  | written: Str | found: Str {
+  letter      | "I"          | "i"
+  plain       | "cat"        | "cat"
+  contraction | "DON’T"      | "don't"
+  quoted      | "‘pals’"     | "pals"
+  numeral     | "42"         | "42"
+  accented    | "Éa\u{301}"  | "éá"
+  with_marks  | "हिंदी"       | "हिंदी"
+}
+
+const separators = " \t\r\n\u{a0}\u{2028}.,;:!?\"“”()[]/*_&$-–—…"
+
+test "no word is lost, joined or cut, whatever comes between" (parts: List<(Sample, u8)>) {
+  marks = separators.char_list()
+  text = parts.map(((word, mark)) => "{marks[Int(mark) % marks.size]}{word.written}").join("")
+  expect split(text) == parts.map(((word, _)) => "{word.found}")
+}
+
 test "a list's words are found as a passage's are, apart from its comments" {
   expect parse_list("The, I\n# not yet: said\ndon’t") == Set.of<Text>(["the", "i", "don't"])
 }

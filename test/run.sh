@@ -17,3 +17,11 @@ code=0
 printf 'caf\351' | "$PROGRAM" --course course --through 2 2> err || code=$?
 [ "$code" = 2 ]
 grep -F 'standard input' err
+
+# A report that can't be written mustn't pass for one that was.
+if [ -w /dev/full ]; then
+  code=0
+  echo 'Cake!' | "$PROGRAM" --course course --through 2 > /dev/full 2> err || code=$?
+  [ "$code" = 3 ]
+  grep -F 'the output is incomplete' err
+fi
