@@ -1,6 +1,6 @@
 // Judges a whole passage for one student.
 import ./band { Band }
-import ./decoding { Student, Verdict, routes_decide_readability }
+import ./decoding { Student, Verdict }
 import ./lessons { Lesson }
 import ./lexicon { Lexicon }
 import ./next_lesson { Suggestion, is_best, suggest }
@@ -139,8 +139,6 @@ fn Finding.of(entry: Entry, student: Student) -> Finding {
     and result.verdict.is_readable() == entry.word.is_readable(student)
   claim every patterns: Patterns, lexicon: Lexicon {
     if entry.word.is_from(patterns, lexicon) { result.is_honest(student, patterns, lexicon) }
-  } by {
-    routes_decide_readability(entry.word, student, patterns, lexicon)
   }
 
   Finding {

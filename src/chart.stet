@@ -107,10 +107,6 @@ pub fn Chart.new(patterns: Patterns, letters: Str, sounds: [Sound]) -> Chart {
       step.from.byte == byte and byte < step.to.byte <= letters.size
     }
 
-    prove every from in reached[byte] {
-      has_all_from(next_steps, from, patterns, letters.bytes, sounds)
-    }
-
     spec before = reached
     for at, step in next_steps {
       invariant reached.size == before.size

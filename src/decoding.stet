@@ -94,11 +94,7 @@ pub fn Word.new(spelling: Str, patterns: Patterns, lexicon: Lexicon) -> Word {
 
   pronunciations = lexicon.pronunciations(spelling)
   var routes = List<Route>()
-  for at, sounds in pronunciations {
-    invariant every done in pronunciations[..at] {
-      has_every_route(routes, spelling, done, patterns, lexicon)
-    }
-
+  for sounds in pronunciations {
     for breakdown in breakdowns(spelling, sounds, patterns.endings, lexicon) {
       chart = Chart.new(patterns, breakdown.base, breakdown.sounds)
       routes.push(Route { sounds, breakdown, chart })

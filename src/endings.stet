@@ -112,9 +112,7 @@ pub fn breakdowns(
   var layer: List<Breakdown> = [Breakdown { base: word, sounds, suffixes: [] }]
   spec var depth = 0  // How many suffixes each breakdown in the layer has.
   while not layer.is_empty() {
-    invariant depth >= 0
     invariant every breakdown in layer { breakdown.explains(word, sounds, endings, lexicon) }
-    invariant every breakdown in found { breakdown.explains(word, sounds, endings, lexicon) }
     invariant every breakdown: Breakdown {
       if breakdown.explains(word, sounds, endings, lexicon) and breakdown.suffixes.size == depth {
         layer.has(breakdown)

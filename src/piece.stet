@@ -97,11 +97,7 @@ pub fn first_pieces(patterns: Patterns, letters: [u8], sounds: [Sound]) -> List<
 
     if not (letters.starts_with(outer.before) and sounds.starts_with(outer.sounds)) { continue }
     gap_letters = letters[outer.before.size..]
-    for inner_at, inner in patterns.plain {
-      invariant every tried in patterns.plain[..inner_at] {
-        if begins(:split(outer, tried), letters, sounds) { pieces.has(:split(outer, tried)) }
-      }
-
+    for inner in patterns.plain {
       if fits(inner, gap_letters, sounds[outer.sounds.size..])
           and gap_letters[inner.letters.size..].starts_with(outer.after) {
         pieces.push(:split(outer, inner))

@@ -61,16 +61,11 @@ proof fn the_rest_is_traced(
   if pieces.is_empty() {
     steps_can_be_skipped(chart.steps, at, chart.steps.size, from, chart.end(), pieces)
   } else {
-    prove letters_of(pieces[0]).size > 0
     prove letters_of(pieces[0]) + pieces[1..].flat_map(piece => letters_of(piece))
       == chart.letters.bytes[from.byte..]
     prove sounds_of(pieces[0]) + pieces[1..].flat_map(piece => sounds_of(piece))
       == chart.sounds[from.sound..]
-    prove begins(pieces[0], chart.letters.bytes[from.byte..], chart.sounds[from.sound..])
-    prove any step in chart.steps { step.from == from and step.piece == pieces[0] }
     if chart.steps.find_where(step => step.from == from and step.piece == pieces[0]) is some(next) {
-      prove chart.steps[next].to.byte == from.byte + letters_of(pieces[0]).size
-      prove chart.steps[next].to.sound == from.sound + sounds_of(pieces[0]).size
       the_rest_is_traced(chart, patterns, next + 1, chart.steps[next].to, pieces[1..])
       steps_can_be_skipped(chart.steps, at, next, from, chart.end(), pieces)
     }

@@ -37,11 +37,7 @@ proof fn every_reading_has_a_route(
   claim not word.pronunciations.is_empty() and word.has_route_for(reading.alignment)
   claim if reading.is_taught(taught) { word.is_decodable(taught) }
 
-  unfold reading.accounts_for(word.spelling, patterns, lexicon)
-  prove has_every_route(word.routes, word.spelling, reading.sounds, patterns, lexicon)
   if word.routes.first_where(each => each.breakdown == reading.breakdown) is some(route) {
-    unfold route.is_from(word.spelling, patterns, lexicon)
-    prove route.chart.has_path(reading.alignment)
     taught_alignment_is_a_taught_path(route.chart, reading.alignment, taught)
   }
 }

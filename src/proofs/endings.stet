@@ -34,10 +34,12 @@ proof fn has_longer_base(
   letters = stem_of(shorter.base.bytes, first.change) + first.ending.letters.bytes
   said = shorter.sounds + first.ending.sounds
   if suffixes.is_empty() {
+    // With no suffix left, it's the word itself.
     longer = Breakdown { base: word, sounds, suffixes }
     prove longer.explains(word, sounds, endings, lexicon)
       and shorter.refines(longer, endings, lexicon)
   } else {
+    // The letters are valid text, since they spell a listed word.
     prove is_listed(letters, said, lexicon)
     longer = Breakdown { base: letters.utf8() else "", sounds: said, suffixes }
     prove longer.base.bytes == letters
