@@ -50,17 +50,21 @@ pub spec fn Finding.needs(self, name: Str) -> Bool {
   @verdict is :blocked(_, needs) and needs.has(name)
 }
 
-// The finding is of this entry's word. If that's blocked, nothing that it needs has been taught,
-// and teaching it all is enough.
+// The finding is of this entry's word. If that's blocked, each thing that it needs is untaught and
+// is used by its reading, and teaching them all is enough.
 pub spec fn Finding.is_about(self, entry: Entry, student: Student) -> Bool {
   @spelling == entry.word.spelling
     and @count == entry.count
-    and if @verdict is :blocked(_, needs) {
-      not needs.has_any(student.taught) and every later: Student {
-        if later.knows_all_of(student) and later.taught.has_all(needs) {
-          entry.word.is_readable(later)
+    and if @verdict is :blocked(reading, needs) {
+      not needs.has_any(student.taught)
+        and every taught: Set<Text> {
+          if reading.is_taught(taught) { taught.has_all(needs) }
         }
-      }
+        and every later: Student {
+          if later.knows_all_of(student) and later.taught.has_all(needs) {
+            entry.word.is_readable(later)
+          }
+        }
     } else {
       true
     }

@@ -135,6 +135,11 @@ pub fn Word.judge(self, student: Student) -> Verdict {
     }
   }
 
+  // The reading that's shown can't do without any of them.
+  claim every taught: Set<Text> {
+    if result is :blocked(reading, needs) and reading.is_taught(taught) { taught.has_all(needs) }
+  }
+
   if @pronunciations.is_empty() { return :unknown }
 
   readings = @readings(student.taught)
