@@ -5,11 +5,12 @@
 - **Should "cats" wait for the lesson on -s?** It doesn't. Endings are a second way to read a word, and a word that taught patterns spell out in full needs none. Otherwise "seed" (see + ed) would wait for -ed.
 - **What if a word has two pronunciations, like "live"?** It's decodable if either is, since lists give weak forms of words like "and" and "can". The report names such words, for the tutor to check.
 - **Does "the most words" count repeats?** Yes. Every count is of running words, which is what the student meets on the page.
+- **Is a symbol that's read aloud, such as & or $, a word?** It's taken for punctuation, so "Sam & Pam" has two words and can be banded as ready.
 
 ## Rules that must always hold
 1. A word is called decodable only when patterns that my student was taught account for every one of its letters and sounds.
 2. A word that's missing from my pronunciation list is reported as unknown, and is never guessed at or counted as readable.
-3. Teaching another pattern never lowers the count of readable words.
+3. Teaching another pattern never lowers the count of readable words, even if I've just added it to my patterns.
 4. The lesson that's named unlocks as many words as it says, and no other lesson unlocks more.
 5. Every word of the passage is counted once, and a passage is never banded as easier than it is.
 6. If I teach the obstacles that are listed for a word, my student can read it.
@@ -20,7 +21,8 @@
 - A final 0, 1 or 2 on a sound is stress, and is ignored.
 - A split pattern's gap holds exactly one plain pattern, so "paste" needs a pattern for st.
 - Endings can be stacked, as in "helpers". Each base has to keep its listed sounds.
-- A consonant is doubled, or an e dropped, only before an ending that begins with a, e, i, o, u or y.
+- A consonant is doubled, or an e dropped, only before an ending that begins with a, e, i, o, u or y. The consonants are the other letters from a to z. Any final y may become i, before any ending.
+- A pattern that's named `doubling`, `drop-e` or `y-to-i` is taught together with that spelling change.
 - A sight word that can be sounded out is counted as decodable. Knowing "want" by sight doesn't make "wants" readable.
 - A blocked word's obstacles come from one reading, which is chosen for needing little that's untaught. Another reading may unlock it too.
 - A word is listed under each of its obstacles, so their counts overlap.

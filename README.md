@@ -102,18 +102,22 @@ fn main() {
 A `Passage` can be assessed for any number of students. For one word, use `Word.new` and `judge` in src/decoding.stet.
 
 ## What's proved, and what's tested
-These are proved of the library's verdicts and assessments:
-- A word is decodable only when the tutor's taught patterns, endings and spelling changes give exactly its letters, and exactly the sounds of one of its listed pronunciations.
-- A word is unknown exactly when the pronunciation list lacks it. Only decodable words and the student's sight words are counted as readable.
-- Teaching more patterns or sight words never lowers the count of readable words.
-- The named lesson unlocks as many words as it says, and no lesson unlocks more. If none is named, none unlocks any.
-- The counts add up to the words that were found in the passage, and the band follows its cutoffs with no rounding.
-- Nothing that a blocked word is said to need has been taught, and teaching it all makes the word readable.
+These are proved of the library's verdicts and assessments, for every course, student and text. src/proved.stet has the rules that span several calls, and src/proofs/ has the lemmas.
+- A word is decodable exactly when the tutor's taught patterns, endings and spelling changes give all of its letters, and all the sounds of one of its listed pronunciations. No reading is overlooked, however many endings or pronunciations the word has.
+- A word is irregular only if it has no reading, even with every pattern taught.
+- An ending is only added to a listed word. Doubling takes a final consonant and drop-e a final e, both before a vowel or y, and y-to-i takes a final y.
+- A word is unknown exactly when the pronunciation list lacks it. The readable words are exactly the decodable ones and the student's listed sight words.
+- Teaching more patterns or sight words never lowers the count of readable words. Nor does adding patterns to the course, in any order, whether or not they're taught.
+- The named lesson unlocks as many words as it says, and no lesson unlocks more, by any reading. If none is named, none unlocks any.
+- Each word that was found in the text is counted once, and the band follows its cutoffs with no rounding.
+- Teaching the obstacles that a blocked word is listed under makes it readable. Each is untaught, and is used by the reading that's given for the word. An obstacle's count and first lesson are right, and the largest count comes first.
 
-These are only tested:
-- That a word which could be decoded is always found to be. The aligner is compared with a brute-force model on every short word of a small language, and endings are tested by example.
-- Reading the files, looking a word up in the list, splitting the passage into words, and when a spelling change may apply.
-- Grouping and ranking the obstacles, breaking ties, listing the words that a lesson unlocks, and flagging second pronunciations.
+The proofs begin once the files are parsed and the text is split into words, and they end at the `Assessment`. These are only tested:
+- Reading the files, looking a word up in the list, and finding and normalizing the passage's words.
+- Which of a blocked word's readings is chosen. Its obstacles are enough, but may not be the fewest.
+- Breaking ties, listing the words that a lesson unlocks, and flagging second pronunciations.
 - The printed report and the command, including a book of 400,000 words against a list of 140,000.
 
-Indexes and arithmetic that aren't proved safe are checked at run time.
+Besides examples, made-up courses are run from their files to the printed report, and compared with a plain model that shares no code with the library (src/model.tests). The aligner is also compared with a brute-force model on every short word of a small language.
+
+The proofs are about calls that return, and say nothing of time or memory. Indexes and arithmetic that aren't proved safe are checked at run time.
