@@ -99,3 +99,10 @@ test "a word is ambiguous while only some of its pronunciations can be read" {
   expect not word("live")
     .is_ambiguous(Student { taught: names("l v long-i"), sight_words: names("live") })
 }
+
+test "two sounds that the tutor tells apart by number stay apart" {
+  patterns = Patterns.parse("b b b\nk k k\nmoon oo oo1\nfoot oo oo2")
+  book = Word.new("book", patterns, Lexicon.parse("book b oo2 k"))
+  expect book.judge(Student { taught: names("b k moon") }) is :blocked(_, needs)
+    and needs == names("foot")
+}
