@@ -18,7 +18,7 @@
 ## Other rules
 - Case is ignored, curly apostrophes count as straight ones, and a hyphen parts two words. A numeral is a word, so it's unknown unless it's listed.
 - An apostrophe inside a word is a letter that some pattern has to account for, such as the ending -'s. One at either end of a word is punctuation.
-- A final 0, 1 or 2 on a sound is stress, and is ignored.
+- A final 0, 1 or 2 on an ARPAbet vowel in capitals, as in EY1, is stress, and is ignored. Any other sound is taken as written, so oo1 and oo2 are two sounds.
 - A split pattern's gap holds exactly one plain pattern, so "paste" needs a pattern for st.
 - Endings can be stacked, as in "helpers". Each base has to keep its listed sounds.
 - A consonant is doubled, or an e dropped, only before an ending that begins with a, e, i, o, u or y. The consonants are the other letters from a to z. Any final y may become i, before any ending.

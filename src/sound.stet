@@ -9,10 +9,19 @@ pub fn parse(symbol: Str) -> Sound {
   // Two symbols become one sound only if they're forms of the same ARPAbet vowel.
   claim result == symbol or (arpabet_vowels.has(result) and symbol.starts_with(result))
 
-  has_stress = symbol.size > 1 and symbol[symbol.size - 1] is '0'..='2'
-  if has_stress { symbol.first_bytes(symbol.size - 1) } else { symbol }
+  for stress in ["0", "1", "2"] {
+    if symbol.strip_suffix(stress) is some(vowel) and arpabet_vowels.has(vowel) { return vowel }
+  }
+
+  symbol
 }
 
 test "only a stress digit is dropped" {
   expect ["AH0", "EY1", "OW2", "K", "æ", "2"].map(parse) == ["AH", "EY", "OW", "K", "æ", "2"]
+}
+
+test "each of the CMU dictionary's vowels loses its stress" {
+  for vowel in "IY IH EY EH AE AA AO OW UH UW AH ER AY AW OY".words() {
+    for stress in 0..3 { expect parse("{vowel}{stress}") == vowel }
+  }
 }
