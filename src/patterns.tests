@@ -34,3 +34,7 @@ test "only a plain pattern can be silent" {
   line = each("x a_e silent", "x -e silent", "x e silent IY")
   expect Patterns.parse(line) fails BadLine { number: 1, problem: :misplaced_silent }
 }
+
+test "a pattern can't take a spelling change's name, since teaching it would teach that too" {
+  expect Patterns.parse("m m M\ndoubling ll L") fails BadLine { number: 2, .. }
+}
