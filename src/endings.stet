@@ -13,6 +13,10 @@ pub table SpellingChange | label: Str {
   y_to_i                 | "y-to-i"
 }
 
+pub fn SpellingChange.is_label(name: Str) -> Bool {
+  SpellingChange.all.any(change => change.label == name)
+}
+
 // An ending as it's joined to one word.
 pub data Suffix { ending: Ending, change: SpellingChange? }
 

@@ -34,7 +34,7 @@ pub fn parse(file: Str, patterns: Patterns) -> List<Lesson> {
 }
 
 fn can_be_taught(name: Str, patterns: Patterns) -> Bool {
-  patterns.has_name(name) or SpellingChange.all.any(change => change.label == name)
+  patterns.has_name(name) or SpellingChange.is_label(name)
 }
 
 // Returns what's taught by the lessons up to `through`, and by any that were taught out of order.

@@ -1,18 +1,21 @@
 // The tutor's letter-to-sound patterns, whether or not they've been taught yet.
 import unicode
+import ./endings { SpellingChange }
 import ./sound { Sound }
 import ./source { Line }
 import ./words
 
-// Letters that stand together, such as the sh in ship. Patterns that share a name are taught
-// together.
-pub data Pattern { name: Text, letters: Text, sounds: List<Sound> } where letters.size > 0
+// Whatever shares a name is taught together, so a pattern can't have a spelling change's.
+pub type Name = Text where not SpellingChange.is_label(it)
+
+// Letters that stand together, such as the sh in ship.
+pub data Pattern { name: Name, letters: Text, sounds: List<Sound> } where letters.size > 0
 
 // Letters that stand on both sides of another pattern, such as the a and e in cake.
-pub data SplitPattern { name: Text, before: Text, after: Text, sounds: List<Sound> }
+pub data SplitPattern { name: Name, before: Text, after: Text, sounds: List<Sound> }
 
 // Letters that are added to a whole word, such as the ed in jumped.
-pub data Ending { name: Text, letters: Text, sounds: List<Sound> }
+pub data Ending { name: Name, letters: Text, sounds: List<Sound> }
   where letters.size > 0 and sounds.size > 0
 
 pub data Patterns {
