@@ -22,7 +22,7 @@
 - A split pattern's gap holds exactly one plain pattern, so "paste" needs a pattern for st.
 - Endings can be stacked, as in "helpers". Each base has to keep its listed sounds.
 - A consonant is doubled, or an e dropped, only before an ending that begins with a, e, i, o, u or y. The consonants are the other letters from a to z. Any final y may become i, before any ending.
-- A pattern that's named `doubling`, `drop-e` or `y-to-i` is taught together with that spelling change.
+- A pattern that's named `doubling`, `drop-e` or `y-to-i` is refused.
 - A sight word that can be sounded out is counted as decodable. Knowing "want" by sight doesn't make "wants" readable.
 - A blocked word's obstacles come from one reading, which is chosen for needing little that's untaught. Another reading may unlock it too.
 - A word is listed under each of its obstacles, so their counts overlap.

@@ -48,7 +48,8 @@ fn Patterns.add_line(edit self, line: Line) {
   claim @has_all_of(old self)
 
   fields = unicode.words(line.text)
-  [name, written, _, ..] = fields else fail line.error(:incomplete_pattern)
+  [label, written, _, ..] = fields else fail line.error(:incomplete_pattern)
+  name = Name.of(label) else fail line.error(:reserved_name(label))
   spelling = Spelling.parse(words.normalize(written)) else fail line.error(:bad_spelling(written))
 
   symbols = fields[2..]

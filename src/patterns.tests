@@ -36,5 +36,8 @@ test "only a plain pattern can be silent" {
 }
 
 test "a pattern can't take a spelling change's name, since teaching it would teach that too" {
-  expect Patterns.parse("m m M\ndoubling ll L") fails BadLine { number: 2, .. }
+  expect Patterns.parse("m m M\ndoubling ll L") fails BadLine {
+    number: 2,
+    problem: :reserved_name("doubling"),
+  }
 }

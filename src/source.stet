@@ -6,6 +6,7 @@ pub data BadLine { number: Int, problem: Problem }
 
 pub type Problem =
   | incomplete_pattern
+  | reserved_name(Text)
   | bad_spelling(Text)
   | misplaced_silent
   | incomplete_word
@@ -15,6 +16,7 @@ pub type Problem =
 pub fn Problem.message(self) -> Text {
   match self {
     :incomplete_pattern => "expected a name, a spelling and its sounds, as in: long-a a_e EY"
+    :reserved_name(name) => "{name} is a built-in spelling change, so a pattern needs another name"
     :bad_spelling(spelling) => "{spelling} isn't a spelling such as sh, a_e or -ed"
     :misplaced_silent => "silent has to stand alone, and can't be an ending or a split pattern"
     :incomplete_word => "expected a word and its sounds, as in: cake K EY K"
