@@ -36,3 +36,7 @@ test "a lesson that isn't in the sequence is refused" {
   expect taught(sequence, through: each(-1, 2)) fails NoSuchLesson { lesson_count: 1, .. }
   expect taught(sequence, through: 1, also: [each(0, 2)]) fails NoSuchLesson { lesson_count: 1, .. }
 }
+
+test "lessons that end with a bare carriage return aren't run together" {
+  expect taught(parsed("One: m\rTwo: long-a\r"), through: 1) == names("m")
+}
