@@ -43,3 +43,15 @@ test "comments and blank lines are skipped, and still numbered" {
   expect lines("\u{feff}a b\r\n\n# note\n  c # note")
     == [Line { number: 1, text: "a b" }, Line { number: 4, text: "c" }]
 }
+
+test "each line is found and numbered, whichever line break ends it" (rows: List<(Bool, u8)>) {
+  breaks = ["\n", "\r\n", "\r", "\u{b}", "\u{c}", "\u{85}", "\u{2028}", "\u{2029}"]
+  var file = "", expected = List<Line>()
+  for at, (is_comment, choice) in rows {
+    file.add(if is_comment { "# note" } else { "a b" })
+    file.add(breaks[Int(choice) % breaks.size])
+    if not is_comment { expected.push(Line { number: at + 1, text: "a b" }) }
+  }
+
+  expect lines(file) == expected
+}
