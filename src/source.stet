@@ -30,13 +30,18 @@ pub fn Line.error(self, take problem: Problem) -> BadLine { BadLine { number: @n
 // Returns the lines that have something in them, without the comments, which begin with #.
 pub fn lines(file: Str) -> List<Line> {
   var found = List<Line>()
-  for index, line in file.trim_prefix("\u{feff}").lines() {
+  for index, line in file.lines().flat_map(row => unicode.split_where(row, is_line_break)) {
     (before_comment, _) = line.cut('#')
     text = unicode.trim(before_comment)
     if not text.is_empty() { found.push(Line { number: index + 1, text }) }
   }
 
   found
+}
+
+// These are the ones that `Str.lines` leaves in a line.
+fn is_line_break(c: Char) -> Bool {
+  c is '\r' | '\u{b}' | '\u{c}' | '\u{85}' | '\u{2028}' | '\u{2029}'
 }
 
 test "comments and blank lines are skipped, and still numbered" {
