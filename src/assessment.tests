@@ -28,3 +28,9 @@ test "a word is listed under everything that it needs, and ties keep the passage
     "-ed in 5: 1 of tapped",
   ]
 }
+
+test "a passage isn't ready while it has a symbol to read, or a damaged word" {
+  // Text from a PDF may have a private character for the fl of flat, or any other ligature.
+  text = each("tap & map", "tap + map", "tap the mat\u{fffd}", "\u{f002}tap")
+  expect assessed(text, through: 1, sight: "the").band == :frustration
+}
