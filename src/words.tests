@@ -45,3 +45,10 @@ test "no word is lost, joined or cut, whatever comes between" (parts: List<(Samp
 test "a list's words are found as a passage's are, apart from its comments" {
   expect parse_list("The, I\n# not yet: said\ndon’t") == Set.of<Text>(["the", "i", "don't"])
 }
+
+test "the only visible characters that are passed over are those that nobody reads aloud" {
+  latin_1 = List.filled_by(256, code => Char(u8(code))).filter(unicode.is_printable)
+  others = "–—‘’“”•…‰€₹−≠≤√∞π\u{e000}\u{f002}\u{fffd}".char_list()
+  passed_over = (latin_1 + others).filter(c => split("{c}").is_empty())
+  expect passed_over.map(c => "{c}").join("") == " !\"#'()*,-./:;<>?[\\]^_`\{|}~¡¦©«®¶·»¿–—‘’“”•…"
+}
