@@ -5,7 +5,7 @@
 - **Should "cats" wait for the lesson on -s?** It doesn't. Endings are a second way to read a word, and a word that taught patterns spell out in full needs none. Otherwise "seed" (see + ed) would wait for -ed.
 - **What if a word has two pronunciations, like "live"?** It's decodable if either is, since lists give weak forms of words like "and" and "can". The report names such words, for the tutor to check.
 - **Does "the most words" count repeats?** Yes. Every count is of running words, which is what the student meets on the page.
-- **Is a symbol that's read aloud, such as & or $, a word?** It's taken for punctuation, so "Sam & Pam" has two words and can be banded as ready.
+- **Which symbols does a student have to read?** & @ % ‰ ° §, currency signs and mathematical signs count as letters, so "&" and "$5" are words, and are unknown unless they're listed. Emoji and # * / < > | ~ are passed over.
 
 ## Rules that must always hold
 1. A word is called decodable only when patterns that my student was taught account for every one of its letters and sounds.
@@ -17,6 +17,7 @@
 
 ## Other rules
 - Case is ignored, curly apostrophes count as straight ones, and a hyphen parts two words. A numeral is a word, so it's unknown unless it's listed.
+- A character that stands for a lost letter, such as U+FFFD or a PDF's private ligature, stays in its word, which is then unknown.
 - An apostrophe inside a word is a letter that some pattern has to account for, such as the ending -'s. One at either end of a word is punctuation.
 - A final 0, 1 or 2 on an ARPAbet vowel in capitals, as in EY1, is stress, and is ignored. Any other sound is taken as written, so oo1 and oo2 are two sounds.
 - A split pattern's gap holds exactly one plain pattern, so "paste" needs a pattern for st.

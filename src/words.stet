@@ -35,10 +35,23 @@ pub fn parse_list(file: Str) -> Set<Text> {
   Set.of(source.lines(file).flat_map(line => split(line.text)))
 }
 
-// Digits are included, since a student has to read a numeral too.
+// Digits and symbols are included, since a student has to read a numeral or an & too.
 pub fn is_word_char(c: Char) -> Bool {
   c == '\''
     or unicode.is_letter(c)
     or unicode.is_digit(c)
     or unicode.category(c) is :nonspacing_mark | :spacing_mark
+    or is_read_aloud(c)
+    or is_lost_letter(c)
 }
+
+fn is_read_aloud(symbol: Char) -> Bool {
+  match symbol {
+    '&' | '@' | '%' | '‰' | '°' | '§' => true
+    '<' | '>' | '|' | '~' => false  // In a story, these are layout and not mathematics.
+    else => unicode.category(symbol) is :currency_symbol | :math_symbol
+  }
+}
+
+// A wrong encoding, or a copy from a PDF, leaves one of these where a letter was.
+fn is_lost_letter(c: Char) -> Bool { c == '\u{fffd}' or unicode.category(c) is :private_use }

@@ -34,7 +34,7 @@ table Sample  | written: Str | found: Str {
   with_marks  | "हिंदी"       | "हिंदी"
 }
 
-const separators = " \t\r\n\u{a0}\u{2028}.,;:!?\"“”()[]/*_&$-–—…"
+const separators = " \t\r\n\u{a0}\u{2028}.,;:!?\"“”()[]/*_-–—…"
 
 test "no word is lost, joined or cut, whatever comes between" (parts: List<(Sample, u8)>) {
   marks = separators.char_list()
