@@ -52,3 +52,7 @@ test "the only visible characters that are passed over are those that nobody rea
   passed_over = (latin_1 + others).filter(c => split("{c}").is_empty())
   expect passed_over.map(c => "{c}").join("") == " !\"#'()*,-./:;<>?[\\]^_`\{|}~¡¦©«®¶·»¿–—‘’“”•…"
 }
+
+test "an accent that's typed for an apostrophe doesn't cut a word, nor does ™ add to one" {
+  expect split("can´t he`ll Lego™") == ["can't", "he'll", "lego"]
+}
