@@ -34,7 +34,7 @@ table Sample  | written: Str | found: Str {
   with_marks  | "हिंदी"       | "हिंदी"
 }
 
-const separators = " \t\r\n\u{a0}\u{2028}.,;:!?\"“”()[]/*_-–—…"
+const separators = " \t\r\n\u{a0}\u{2028}.,;:!?\"“”()[]/*_©®™℠-–—…"
 
 test "no word is lost, joined or cut, whatever comes between" (parts: List<(Sample, u8)>) {
   marks = separators.char_list()
@@ -55,4 +55,11 @@ test "the only visible characters that are passed over are those that nobody rea
 
 test "an accent that's typed for an apostrophe doesn't cut a word, nor does ™ add to one" {
   expect split("can´t he`ll Lego™") == ["can't", "he'll", "lego"]
+}
+
+test "a text has the same words however its apostrophes are typed" (parts: List<Sample>) {
+  for mark in "'’‘‛ʼ´`′＇".chars {
+    text = parts.map(word => word.found.replace("'", "{mark}")).join("{mark} {mark}")
+    expect split(text) == parts.map(word => "{word.found}")
+  }
 }
