@@ -16,7 +16,7 @@
 6. If I teach the obstacles that are listed for a word, my student can read it.
 
 ## Other rules
-- Case is ignored, curly apostrophes count as straight ones, and a hyphen parts two words. A numeral is a word, so it's unknown unless it's listed.
+- Case is ignored, curly apostrophes and stand-ins such as ´ count as straight ones, and a hyphen parts two words. A numeral is a word, so it's unknown unless it's listed.
 - A character that stands for a lost letter, such as U+FFFD or a PDF's private ligature, stays in its word, which is then unknown.
 - An apostrophe inside a word is a letter that some pattern has to account for, such as the ending -'s. One at either end of a word is punctuation.
 - A final 0, 1 or 2 on an ARPAbet vowel in capitals, as in EY1, is stress, and is ignored. Any other sound is taken as written, so oo1 and oo2 are two sounds.

@@ -7,8 +7,10 @@ import ./source
 pub fn normalize(text: Str) -> Text {
   var visible = ""
   for c in text.chars {
-    if c is '’' | '‘' | 'ʼ' {
+    if c is '’' | '‘' | '‛' | 'ʼ' | '´' | '`' | '′' {
       visible.push('\'')
+    } else if c is '™' | '℠' {
+      visible.push(' ')  // NFKC would spell these out as letters.
     } else if not unicode.is_default_ignorable(c) {
       visible.push_char(c)
     }

@@ -50,7 +50,7 @@ test "the only visible characters that are passed over are those that nobody rea
   latin_1 = List.filled_by(256, code => Char(u8(code))).filter(unicode.is_printable)
   others = "–—‘’“”•…‰€₹−≠≤√∞π\u{e000}\u{f002}\u{fffd}".char_list()
   passed_over = (latin_1 + others).filter(c => split("{c}").is_empty())
-  expect passed_over.map(c => "{c}").join("") == " !\"#'()*,-./:;<>?[\\]^_`\{|}~¡¦©«®¶·»¿–—‘’“”•…"
+  expect passed_over.map(c => "{c}").join("") == " !\"#'()*,-./:;<>?[\\]^_`\{|}~¡¦©«®´¶·»¿–—‘’“”•…"
 }
 
 test "an accent that's typed for an apostrophe doesn't cut a word, nor does ™ add to one" {
