@@ -103,3 +103,19 @@ test "the tutor is asked to check wind until both ways to say it are taught" wit
     expect not run_command("--course course --through 12 story.txt").stdout.contains("wind")
   })
 }
+
+test "a word that's listed with its hyphen, period or apostrophe is found" with scenarios {
+  with_tool(() => {
+    listed = "tip-tap T IH P T AE P\nMr. M IH S T ER\n'im IH M\nmat M AE T"
+    write_file("course/pronunciations.txt", listed)
+    write_file("sight", "Mr.")
+    input = "Tip-tap ’im, Mr. Mat."
+    outcome = run_command("--course course --through 2 --sight sight --explain", input: input)
+    expect outcome.stdout.lines().last_items(4) == [
+      "tip-tap  decodable       t=T  i=IH  p=P  t=T  a=AE  p=P",
+      "'im      decodable       i=IH  m=M",
+      "mr.      known by sight",
+      "mat      decodable       m=M  a=AE  t=T",
+    ]
+  })
+}
