@@ -52,3 +52,18 @@ test "a new line takes no word away, wherever it goes and whether or not it's ta
     expect passage.readable_count(Student { taught }) == 7
   }
 }
+
+table Mark   | written: Str {
+  nothing    | ""
+  apostrophe | "'"
+  period     | "."
+  hyphen     | "-"
+}
+
+test "a listed word is found however it's punctuated" (marks: List<Mark>) {
+  start = each("", "'") + marks.map(mark => "a{mark.written}").join("")
+  word = start + each("b", "b'", "b.")
+  text = "{word} ({word}), ‘{word}’ {word}. {word}--{word}—{word}…{word}"
+  passage = Passage.new(text, Patterns {}, Lexicon.parse("{word} B"))
+  expect passage.entries.map(entry => "{entry.word.spelling} {entry.count}") == ["{word} 8"]
+}
