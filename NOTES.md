@@ -6,6 +6,7 @@
 - **What if a word has two pronunciations, like "live"?** It's decodable if either is, since lists give weak forms of words like "and" and "can". The report names such words, for the tutor to check.
 - **Does "the most words" count repeats?** Yes. Every count is of running words, which is what the student meets on the page.
 - **Which symbols does a student have to read?** & @ % ‰ ° §, currency signs and mathematical signs count as letters, so "&" and "$5" are words, and are unknown unless they're listed. Emoji and # * / < > | ~ are passed over.
+- **Is "T-shirt" one word, and is "'cause" a quoted "cause"?** Hyphens and periods part words, and an apostrophe at either end is a quotation mark. Only if that leaves an unlisted word is one that's listed with its marks kept whole, such as "yo-yo", "Mr." or "goin'". So where "t", "shirt" and "cause" are listed, knowing "T-shirt" by sight counts for "shirt", and "'cause" is judged as "cause". Preferring the whole form would take a sentence's last "in." for inches.
 
 ## Rules that must always hold
 1. A word is called decodable only when patterns that my student was taught account for every one of its letters and sounds.
@@ -16,9 +17,9 @@
 6. If I teach the obstacles that are listed for a word, my student can read it.
 
 ## Other rules
-- Case is ignored, curly apostrophes and stand-ins such as ´ count as straight ones, and a hyphen parts two words. A numeral is a word, so it's unknown unless it's listed.
+- Case is ignored, and curly apostrophes and stand-ins such as ´ count as straight ones. A numeral is a word, so it's unknown unless it's listed, and a comma or a colon parts two, as in 1,000.
 - A character that stands for a lost letter, such as U+FFFD or a PDF's private ligature, stays in its word, which is then unknown.
-- An apostrophe inside a word is a letter that some pattern has to account for, such as the ending -'s. One at either end of a word is punctuation.
+- An apostrophe inside a word is a letter that some pattern has to account for, such as the ending -'s. One at either end needs no pattern, and nor does a hyphen or a period.
 - A final 0, 1 or 2 on an ARPAbet vowel in capitals, as in EY1, is stress, and is ignored. Any other sound is taken as written, so oo1 and oo2 are two sounds.
 - A split pattern's gap holds exactly one plain pattern, so "paste" needs a pattern for st.
 - Endings can be stacked, as in "helpers". Each base has to keep its listed sounds.

@@ -91,7 +91,7 @@ fn main() {
   sequence = lessons.parse("Letters: c k\nMagic e: long-a", patterns)
   lexicon = Lexicon.parse("cake K EY K\nthe DH AH")
   taught = lessons.taught(sequence, through: 1)
-  student = Student { taught, sight_words: words.parse_list("the") }
+  student = Student { taught, sight_words: words.parse_list("the", lexicon) }
 
   found = assess(Passage.new("The cake!", patterns, lexicon), student, sequence)
   Console.print("{found.readable_count} of {found.word_count}")  // 1 of 2

@@ -50,7 +50,7 @@ fn run(options: Options) -> Text {
 
   var student = Student { taught: lessons.taught(sequence, options.through, options.also) }
   if options.sight is some(file) {
-    student.sight_words = words.parse_list(io.read_text(file.path()))
+    student.sight_words = words.parse_list(io.read_text(file.path()), lexicon)
   }
 
   passage = Passage.new(read_passage(options.passage?.path()), patterns, lexicon)

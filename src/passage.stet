@@ -30,12 +30,12 @@ pub spec fn Passage.counts(self, spellings: [Text]) -> Bool {
 }
 
 pub fn Passage.new(text: Str, patterns: Patterns, lexicon: Lexicon) -> Passage {
-  claim fails == words.split(text).is_empty()
+  claim fails == words.split(text, lexicon).is_empty()
   claim if succeeds {
-    result.counts(words.split(text)) and result.is_from(patterns, lexicon)
+    result.counts(words.split(text, lexicon)) and result.is_from(patterns, lexicon)
   }
 
-  Passage.of_words(words.split(text), patterns, lexicon)
+  Passage.of_words(words.split(text, lexicon), patterns, lexicon)
 }
 
 fn Passage.of_words(spellings: [Text], patterns: Patterns, lexicon: Lexicon) -> Passage {

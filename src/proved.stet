@@ -24,7 +24,7 @@ pub proof fn every_word_is_counted_once(
   patterns: Patterns,
   lexicon: Lexicon,
 ) {
-  spec spellings = words.split(text)
+  spec spellings = words.split(text, lexicon)
 
   claim if Passage.new(text, patterns, lexicon) returns passage
       and assess(passage, student, sequence) returns found {
@@ -41,7 +41,7 @@ pub proof fn no_lesson_unlocks_more(
   patterns: Patterns,
   lexicon: Lexicon,
 ) {
-  spec spellings = words.split(text)
+  spec spellings = words.split(text, lexicon)
   spec later = student.after(sequence[at].teaches)
 
   require at < sequence.size
@@ -60,7 +60,7 @@ pub proof fn the_named_lesson_unlocks_what_it_says(
   patterns: Patterns,
   lexicon: Lexicon,
 ) {
-  spec spellings = words.split(text)
+  spec spellings = words.split(text, lexicon)
 
   claim if Passage.new(text, patterns, lexicon) returns passage
       and assess(passage, student, sequence) returns found
@@ -89,7 +89,7 @@ pub proof fn new_patterns_never_hurt(
     earlier.readable_count <= later.readable_count
   }
 
-  prove every spelling in words.split(text) {
+  prove every spelling in words.split(text, lexicon) {
     if before.can_read(spelling, patterns, lexicon) { after.can_read(spelling, more, lexicon) }
   } by {
     new_patterns_lose_no_word(spelling, before, after, patterns, more, lexicon)

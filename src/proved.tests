@@ -21,8 +21,10 @@ fn Case.new(seed: u64) -> Case {
 
 fn Case.assessed(self) -> Assessment {
   rules = Patterns.parse(@course.pattern_file())
-  story = Passage.new(@story.join(" "), rules, Lexicon.parse(@course.word_file()))
-  student = Student { taught: Set.of(@taught), sight_words: words.parse_list(@sight.join("\n")) }
+  lexicon = Lexicon.parse(@course.word_file())
+  story = Passage.new(@story.join(" "), rules, lexicon)
+  sight_words = words.parse_list(@sight.join("\n"), lexicon)
+  student = Student { taught: Set.of(@taught), sight_words }
   assess(story, student, lessons.parse(@course.lesson_file(), rules))
 }
 

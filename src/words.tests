@@ -1,27 +1,31 @@
+fn words_in(text: Str, listed: Str = "") -> List<Text> {
+  split(text, Lexicon.parse(listed.words().map(word => "{word} X").join("\n")))
+}
+
 test "punctuation and case are dropped" {
-  expect split("The cat sat.\r\n\"Run, Sam!\"") == ["the", "cat", "sat", "run", "sam"]
+  expect words_in("The cat sat.\r\n\"Run, Sam!\"") == ["the", "cat", "sat", "run", "sam"]
 }
 
 test "hyphens and dashes part words" {
-  expect split("hot-dog—yum…yes") == ["hot", "dog", "yum", "yes"]
+  expect words_in("hot-dog—yum…yes") == ["hot", "dog", "yum", "yes"]
 }
 
 test "an apostrophe is kept only inside a word" {
-  expect split("‘Don’t,’ said Sam's 'pals'") == ["don't", "said", "sam's", "pals"]
+  expect words_in("‘Don’t,’ said Sam's 'pals'") == ["don't", "said", "sam's", "pals"]
 }
 
 test "a numeral is a word" {
-  expect split("3 pigs, 2nd try") == ["3", "pigs", "2nd", "try"]
+  expect words_in("3 pigs, 2nd try") == ["3", "pigs", "2nd", "try"]
 }
 
 test "typesetting doesn't change a word" {
-  expect split("\u{feff}ﬁsh rab\u{ad}bit\u{a0}CAFE\u{301}") == ["fish", "rabbit", "café"]
+  expect words_in("\u{feff}ﬁsh rab\u{ad}bit\u{a0}CAFE\u{301}") == ["fish", "rabbit", "café"]
 }
 
-test "a text may have no words" { expect split(each("", " \n", "... '' --")).is_empty() }
+test "a text may have no words" { expect words_in(each("", " \n", "... '' --")).is_empty() }
 
 test "words are never empty, and hold no spaces" (text: Text) {
-  for word in split(text) { expect unicode.words(word) == [word[..]] }
+  for word in words_in(text) { expect unicode.words(word) == [word[..]] }
 }
 
 table Sample  | written: Str | found: Str {
@@ -39,27 +43,45 @@ const separators = " \t\r\n\u{a0}\u{2028}.,;:!?\"“”()[]/*_©®™℠-–—�
 test "no word is lost, joined or cut, whatever comes between" (parts: List<(Sample, u8)>) {
   marks = separators.char_list()
   text = parts.map(((word, mark)) => "{marks[Int(mark) % marks.size]}{word.written}").join("")
-  expect split(text) == parts.map(((word, _)) => "{word.found}")
+  expect words_in(text) == parts.map(((word, _)) => "{word.found}")
 }
 
 test "a list's words are found as a passage's are, apart from its comments" {
-  expect parse_list("The, I\n# not yet: said\ndon’t") == Set.of<Text>(["the", "i", "don't"])
+  expect parse_list("The, I\n# not yet: said\ndon’t", Lexicon.parse(""))
+    == Set.of<Text>(["the", "i", "don't"])
 }
 
 test "the only visible characters that are passed over are those that nobody reads aloud" {
   latin_1 = List.filled_by(256, code => Char(u8(code))).filter(unicode.is_printable)
   others = "–—‘’“”•…‰€₹−≠≤√∞π\u{e000}\u{f002}\u{fffd}".char_list()
-  passed_over = (latin_1 + others).filter(c => split("{c}").is_empty())
+  passed_over = (latin_1 + others).filter(c => words_in("{c}").is_empty())
   expect passed_over.map(c => "{c}").join("") == " !\"#'()*,-./:;<>?[\\]^_`\{|}~¡¦©«®´¶·»¿–—‘’“”•…"
 }
 
 test "an accent that's typed for an apostrophe doesn't cut a word, nor does ™ add to one" {
-  expect split("can´t he`ll Lego™") == ["can't", "he'll", "lego"]
+  expect words_in("can´t he`ll Lego™") == ["can't", "he'll", "lego"]
 }
 
 test "a text has the same words however its apostrophes are typed" (parts: List<Sample>) {
   for mark in "'’‘‛ʼ´`′＇".chars {
     text = parts.map(word => word.found.replace("'", "{mark}")).join("{mark} {mark}")
-    expect split(text) == parts.map(word => "{word.found}")
+    expect words_in(text) == parts.map(word => "{word.found}")
   }
+}
+
+test "a word keeps its marks only if it can't be looked up without them" {
+  expect words_in("Hot\u{2011}dog, Mr. 'Cause.", listed: "hot-dog dog mr. 'cause")
+    == ["hot-dog", "mr.", "'cause"]
+  expect words_in("'Cause left-handed in.", listed: "'cause cause left-handed left handed in. in")
+    == ["cause", "left", "handed", "in"]
+}
+
+test "a listed word's marks are never supplied for it" {
+  expect words_in("yoyo yo yo Mr cause", listed: "yo-yo mr. 'cause")
+    == ["yoyo", "yo", "yo", "mr", "cause"]
+}
+
+test "every letter has to be accounted for, and so does an inner apostrophe" (parts: List<Sample>) {
+  found = parts.map(word => word.found)
+  expect letters("'{found.join(each("-", "."))}.") == found.join("")
 }
