@@ -106,3 +106,10 @@ test "two sounds that the tutor tells apart by number stay apart" {
   expect book.judge(Student { taught: names("b k moon") }) is :blocked(_, needs)
     and needs == names("foot")
 }
+
+test "a blend isn't an obstacle if the word's other obstacles make up for it" {
+  patterns = Patterns.parse("st st S T\n{pattern_file}\nt t T")
+  stops = Word.new("stops", patterns, Lexicon.parse("stops S T AA P S"))
+  expect stops.judge(Student { taught: names("t short-o p") }) is :blocked(_, needs)
+    and needs == names("s")
+}
