@@ -51,12 +51,13 @@ pub spec fn Finding.needs(self, name: Str) -> Bool {
 }
 
 // The finding is of this entry's word. If that's blocked, each thing that it needs is untaught and
-// is used by its reading, and teaching them all is enough.
+// is used by its reading, and teaching them all is enough, but teaching fewer isn't.
 pub spec fn Finding.is_about(self, entry: Entry, student: Student) -> Bool {
   @spelling == entry.word.spelling
     and @count == entry.count
     and if @verdict is :blocked(reading, needs) {
       not needs.has_any(student.taught)
+        and entry.word.needs_each_of(needs, student.taught)
         and every taught: Set<Text> {
           if reading.is_taught(taught) { taught.has_all(needs) }
         }

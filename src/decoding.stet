@@ -141,6 +141,9 @@ pub fn Word.judge(self, student: Student) -> Verdict {
     if result is :blocked(reading, needs) and reading.is_taught(taught) { taught.has_all(needs) }
   }
 
+  // Nor can any other reading, unless it needs something else instead.
+  claim if result is :blocked(_, needs) { @needs_each_of(needs, student.taught) }
+
   if @pronunciations.is_empty() { return :unknown }
 
   readings = @readings(student.taught)
@@ -179,6 +182,13 @@ pub spec fn Word.is_readable(self, student: Student) -> Bool {
 
 spec fn Word.is_decodable(self, taught: Set<Text>) -> Bool {
   any route in @routes { route.is_open(taught) }
+}
+
+// Teaching only some of `needs` would leave the word undecodable.
+pub spec fn Word.needs_each_of(self, needs: Set<Text>, taught: Set<Text>) -> Bool {
+  every fewer: Set<Text> {
+    if taught.union(needs).has_all(fewer) and @is_decodable(fewer) { fewer.has_all(needs) }
+  }
 }
 
 spec fn Word.has_route_for(self, alignment: Alignment) -> Bool {

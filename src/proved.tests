@@ -123,3 +123,13 @@ test "teaching the obstacles that are printed for a word unlocks it" (seed: u64)
     expect case.course.attempts(word, case.taught + names).has(true)
   }
 }
+
+test "a word stays blocked until the last of its printed obstacles is taught" (seed: u64) {
+  case = Case.new(seed)
+  for word, names in printed_obstacles(report.of_passage(case.assessed())) {
+    for last in names {
+      others = names.filter(name => name != last)
+      expect not case.course.attempts(word, case.taught + others).has(true)
+    }
+  }
+}
