@@ -7,6 +7,7 @@
 - **Does "the most words" count repeats?** Yes. Every count is of running words, which is what the student meets on the page.
 - **Which symbols does a student have to read?** & @ % ‰ ° §, currency signs and mathematical signs count as letters, so "&" and "$5" are words, and are unknown unless they're listed. Emoji and # * / < > | ~ are passed over.
 - **Is "T-shirt" one word, and is "'cause" a quoted "cause"?** Hyphens and periods part words, and an apostrophe at either end is a quotation mark. Only if that leaves an unlisted word is one that's listed with its marks kept whole, such as "yo-yo", "Mr." or "goin'". So where "t", "shirt" and "cause" are listed, knowing "T-shirt" by sight counts for "shirt", and "'cause" is judged as "cause". Preferring the whole form would take a sentence's last "in." for inches.
+- **Should a word's obstacles be the ones that are taught soonest?** They come from one reading, which is chosen for needing little that's untaught, with no regard to the lessons. So "dam" may be listed under am, from a late lesson or none, though a and m would unlock it too. The best next lesson considers every reading.
 
 ## Rules that must always hold
 1. A word is called decodable only when patterns that my student was taught account for every one of its letters and sounds.
@@ -14,7 +15,7 @@
 3. Teaching another pattern never lowers the count of readable words, even if I've just added it to my patterns.
 4. The lesson that's named unlocks as many words as it says, and no other lesson unlocks more.
 5. Every word of the passage is counted once, and a passage is never banded as easier than it is.
-6. If I teach the obstacles that are listed for a word, my student can read it.
+6. If I teach the obstacles that are listed for a word, my student can read it, and none of them can be skipped.
 
 ## Other rules
 - Case is ignored, and curly apostrophes and stand-ins such as ´ count as straight ones. A numeral is a word, so it's unknown unless it's listed, and a comma or a colon parts two, as in 1,000.
@@ -26,6 +27,5 @@
 - A consonant is doubled, or an e dropped, only before an ending that begins with a, e, i, o, u or y. The consonants are the other letters from a to z. Any final y may become i, before any ending.
 - A pattern that's named `doubling`, `drop-e` or `y-to-i` is refused.
 - A sight word that can be sounded out is counted as decodable. Knowing "want" by sight doesn't make "wants" readable.
-- A blocked word's obstacles come from one reading, which is chosen for needing little that's untaught. Another reading may unlock it too.
 - A word is listed under each of its obstacles, so their counts overlap.
 - Each lesson is tried by itself on top of what's been taught, without the lessons before it. The earliest wins a tie.

@@ -110,11 +110,11 @@ These are proved of the library's verdicts and assessments, for every course, st
 - Teaching more patterns or sight words never lowers the count of readable words. Nor does adding patterns to the course, in any order, whether or not they're taught.
 - The named lesson unlocks as many words as it says, and no lesson unlocks more, by any reading. If none is named, none unlocks any.
 - Each word that was found in the text is counted once, and the band follows its cutoffs with no rounding.
-- Teaching the obstacles that a blocked word is listed under makes it readable. Each is untaught, and is used by the reading that's given for the word. An obstacle's count and first lesson are right, and the largest count comes first.
+- Teaching the obstacles that a blocked word is listed under makes it readable, and teaching just some of them doesn't make it decodable. Each is untaught, and is used by the reading that's given for the word. An obstacle's count and first lesson are right, and the largest count comes first.
 
 The proofs begin once the files are parsed and the text is split into words, and they end at the `Assessment`. These are only tested:
 - Reading the files, looking a word up in the list, and finding and normalizing the passage's words.
-- Which of a blocked word's readings is chosen. Its obstacles are enough, but may not be the fewest.
+- Which of a blocked word's readings is chosen. Another may have fewer obstacles, or ones that are taught sooner.
 - Breaking ties, listing the words that a lesson unlocks, and flagging second pronunciations.
 - The printed report and the command, including a book of 400,000 words against a list of 140,000.
 

@@ -154,7 +154,73 @@ pub fn Word.judge(self, student: Student) -> Verdict {
   if student.sight_words.has(@spelling) { return :sight }
 
   nearest = readings.min_by(reading => reading.untaught(student.taught).size) else return :irregular
-  :blocked(nearest, needs: nearest.untaught(student.taught))
+  (leanest, needs) = @leanest_reading(nearest, student.taught)
+  :blocked(leanest, needs)
+}
+
+// Returns a reading that does without whatever this one can spare, and what it needs. If stops is
+// read as st-o-p-s, then once the s is taught, the st needn't be.
+fn Word.leanest_reading(self, reading: Reading, taught: Set<Text>) -> (Reading, Set<Text>) {
+  proved require @is_opened_by(reading)
+  claim result.1 == result.0.untaught(taught)
+  claim @is_opened_by(result.0) and @needs_each_of(result.1, taught)
+  claim every patterns: Patterns, lexicon: Lexicon {
+    if @is_from(patterns, lexicon) { result.0.accounts_for(@spelling, patterns, lexicon) }
+  }
+
+  enough = @without_spares(reading, taught)
+  leanest = @readings(enough).first_where(each => each.untaught(enough).is_empty())
+    else panic("a decodable word has a taught reading")
+  prove leanest.is_taught(enough)
+  needs = leanest.untaught(taught)
+  prove enough.has_all(needs) and not needs.has_any(taught)
+  prove every name in needs { @depends_on(name, enough) }
+  prove @needs_each_of(needs, taught)
+  (leanest, needs)
+}
+
+// Returns what's taught, with just those of the reading's needs that the word can't do without.
+fn Word.without_spares(self, reading: Reading, taught: Set<Text>) -> Set<Text> {
+  proved require @is_opened_by(reading)
+  claim @is_decodable(result) and result.has_all(taught)
+  claim every name in result { taught.has(name) or @depends_on(name, result) }
+
+  needs = reading.untaught(taught)
+  var enough = taught.union(needs)
+  for name in needs {
+    invariant @is_decodable(enough) and enough.has_all(taught)
+    invariant every kept in enough {
+      taught.has(kept) or _rest.has(kept) or @depends_on(kept, enough)
+    }
+
+    spec before = enough
+    enough.swap_remove(name)
+    if not @can_be_decoded(enough) {
+      prove every fewer: Set<Text> {
+        if enough.has_all(fewer) { not @is_decodable(fewer) }
+      } by {
+        teaching_keeps_a_word_decodable(self, fewer, enough)
+      }
+
+      enough.add(name)
+      proof teaching_keeps_a_word_decodable(self, before, enough)
+    }
+  }
+
+  enough
+}
+
+// No part of `taught` makes the word decodable unless it has this name.
+spec fn Word.depends_on(self, name: Str, taught: Set<Text>) -> Bool {
+  every fewer: Set<Text> {
+    if taught.has_all(fewer) and @is_decodable(fewer) { fewer.has(name) }
+  }
+}
+
+spec fn Word.is_opened_by(self, reading: Reading) -> Bool {
+  every taught: Set<Text> {
+    if reading.is_taught(taught) { @is_decodable(taught) }
+  }
 }
 
 // Agrees with `judge`, without the cost of saying why.
@@ -162,7 +228,13 @@ pub fn Word.can_be_read_by(self, student: Student) -> Bool {
   claim result == @is_readable(student)
 
   if @pronunciations.is_empty() { return false }
-  student.sight_words.has(@spelling) or @routes.any(route => route.can_be_taken(student.taught))
+  student.sight_words.has(@spelling) or @can_be_decoded(student.taught)
+}
+
+fn Word.can_be_decoded(self, taught: Set<Text>) -> Bool {
+  claim result == @is_decodable(taught)
+
+  @routes.any(route => route.can_be_taken(taught))
 }
 
 // Returns true if the student can read some of the word's pronunciations and not others, as with
@@ -187,7 +259,9 @@ spec fn Word.is_decodable(self, taught: Set<Text>) -> Bool {
 // Teaching only some of `needs` would leave the word undecodable.
 pub spec fn Word.needs_each_of(self, needs: Set<Text>, taught: Set<Text>) -> Bool {
   every fewer: Set<Text> {
-    if taught.union(needs).has_all(fewer) and @is_decodable(fewer) { fewer.has_all(needs) }
+    if @is_decodable(fewer) and every name in fewer { taught.has(name) or needs.has(name) } {
+      fewer.has_all(needs)
+    }
   }
 }
 
@@ -205,11 +279,7 @@ fn Word.readings(self, taught: Set<Text>) -> List<Reading> {
     any reading in result { reading.is_taught(taught) }
   }
 
-  claim every reading in result {
-    every more: Set<Text> {
-      if reading.is_taught(more) { @is_decodable(more) }
-    }
-  }
+  claim every reading in result { @is_opened_by(reading) }
 
   claim every patterns: Patterns, lexicon: Lexicon {
     if @is_from(patterns, lexicon) {

@@ -42,5 +42,9 @@ pub fn Reading.untaught(self, taught: Set<Text>) -> Set<Text> {
     if more.has_all(taught) and more.has_all(result) { @is_taught(more) }
   }
 
+  claim every more: Set<Text> {
+    if @is_taught(more) { more.has_all(result) }
+  }
+
   Set.of(@names()).difference(taught)
 }

@@ -63,10 +63,17 @@ pub proof fn teaching_loses_no_word(word: Word, before: Student, after: Student)
   require after.knows_all_of(before)
   claim if word.is_readable(before) { word.is_readable(after) }
 
+  teaching_keeps_a_word_decodable(word, before.taught, after.taught)
+}
+
+proof fn teaching_keeps_a_word_decodable(word: Word, taught: Set<Text>, more: Set<Text>) {
+  require more.has_all(taught)
+  claim if word.is_decodable(taught) { word.is_decodable(more) }
+
   prove every route in word.routes {
-    if route.is_open(before.taught) { route.is_open(after.taught) }
+    if route.is_open(taught) { route.is_open(more) }
   } by {
-    teaching_keeps_paths(route.chart, before.taught, after.taught)
+    teaching_keeps_paths(route.chart, taught, more)
   }
 }
 
