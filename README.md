@@ -75,31 +75,25 @@ All are UTF-8. Except in the passage, `#` begins a comment. A course is a folder
 **The sight words** are in a file of their own, in any layout.
 
 ## The library
-The library is all of src/ apart from main.stet, and it reads no files. From a file in this folder:
+readable.stet has all that a caller can use, and the library reads no files. Add it to a program with `stet add DIR tutor/readable`, where DIR is this folder.
 
 ```stet
-import ./src/assessment { assess }
-import ./src/decoding { Student }
-import ./src/lessons
-import ./src/lexicon { Lexicon }
-import ./src/passage { Passage }
-import ./src/patterns { Patterns }
-import ./src/words
+import tutor/readable { Lexicon, Passage, Patterns, Student }
 
 fn main() {
   patterns = Patterns.parse("c c K\nk k K\nlong-a a_e EY")
-  sequence = lessons.parse("Letters: c k\nMagic e: long-a", patterns)
+  sequence = readable.parse_lessons("Letters: c k\nMagic e: long-a", patterns)
   lexicon = Lexicon.parse("cake K EY K\nthe DH AH")
-  taught = lessons.taught(sequence, through: 1)
-  student = Student { taught, sight_words: words.parse_list("the", lexicon) }
+  taught = readable.taught(sequence, through: 1)
+  student = Student { taught, sight_words: readable.parse_sight_words("the", lexicon) }
 
-  found = assess(Passage.new("The cake!", patterns, lexicon), student, sequence)
+  found = readable.assess(Passage.new("The cake!", patterns, lexicon), student, sequence)
   Console.print("{found.readable_count} of {found.word_count}")  // 1 of 2
   if found.suggestion is some(best) { Console.print(best.lesson.title) }  // Magic e
 }
 ```
 
-A `Passage` can be assessed for any number of students. For one word, use `Word.new` and `judge` in src/decoding.stet.
+A `Passage` can be assessed for any number of students. For one word, use `Word.new` and `judge`. Unlike a passage, that word has to be in lower case already.
 
 ## What's proved, and what's tested
 These are proved of the library's verdicts and assessments, for every course, student and text. src/proved.stet has the rules that span several calls, and src/proofs/ has the lemmas.

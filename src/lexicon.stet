@@ -8,7 +8,7 @@ pub type Lexicon { by_spelling: Map<Text, List<List<Sound>>> }
 
 // Reads lines such as "cake K EY1 K". The CMU Pronouncing Dictionary's ";;;" comments, and its
 // "read(2)" for a second pronunciation, are accepted too.
-pub fn Lexicon.parse(file: Str) -> Lexicon {
+pub fn Lexicon.parse(file: Str) -> Lexicon fails source.BadLine {
   var by_spelling = Map<Text, List<List<Sound>>>()
   for line in source.lines(file) {
     if line.text.starts_with(";;;") { continue }

@@ -2,16 +2,7 @@
 import cli
 import io
 import system
-import ./assessment { assess }
-import ./decoding { Student }
-import ./explanation
-import ./lessons { NoSuchLesson }
-import ./lexicon { Lexicon }
-import ./passage { NoWords, Passage }
-import ./patterns { Patterns }
-import ./report
-import ./source { BadLine }
-import ./words
+import ../readable { BadLine, Lexicon, NoSuchLesson, NoWords, Passage, Patterns, Student }
 
 // Judges whether a student can sound out a passage with the patterns taught so far.
 data Options {
@@ -45,18 +36,18 @@ fn read_passage(path: Path?) -> Text {
 fn run(options: Options) -> Text {
   course = options.course.path()
   patterns = read_course_file(course, "patterns.txt", Patterns.parse)
-  sequence = read_course_file(course, "lessons.txt", file => lessons.parse(file, patterns))
+  sequence = read_course_file(course, "lessons.txt", file => readable.parse_lessons(file, patterns))
   lexicon = read_course_file(course, "pronunciations.txt", Lexicon.parse)
 
-  var student = Student { taught: lessons.taught(sequence, options.through, options.also) }
+  var student = Student { taught: readable.taught(sequence, options.through, options.also) }
   if options.sight is some(file) {
-    student.sight_words = words.parse_list(io.read_text(file.path()), lexicon)
+    student.sight_words = readable.parse_sight_words(io.read_text(file.path()), lexicon)
   }
 
   passage = Passage.new(read_passage(options.passage?.path()), patterns, lexicon)
-  assessment = assess(passage, student, sequence)
-  summary = report.of_passage(assessment)
-  if options.explain { "{summary}\n{explanation.of_words(assessment.findings)}" } else { summary }
+  assessment = readable.assess(passage, student, sequence)
+  summary = readable.describe(assessment)
+  if options.explain { "{summary}\n{readable.explain(assessment)}" } else { summary }
 }
 
 fn refuse(exit_code: u8, message: Str) -> u8 {

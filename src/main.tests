@@ -1,6 +1,7 @@
 // These tests run the real main on a simulated machine.
 import server/scenarios { CommandResult, run_command, write_file }
 import ./helpers { assessed, tiny_lessons, tiny_patterns, tiny_words }
+import ./report
 
 const story = "Tap the mat. Tip it, Pam. Mash it!"
 

@@ -29,7 +29,7 @@ pub spec fn Passage.counts(self, spellings: [Text]) -> Bool {
     }
 }
 
-pub fn Passage.new(text: Str, patterns: Patterns, lexicon: Lexicon) -> Passage {
+pub fn Passage.new(text: Str, patterns: Patterns, lexicon: Lexicon) -> Passage fails NoWords {
   claim fails == words.split(text, lexicon).is_empty()
   claim if succeeds {
     result.counts(words.split(text, lexicon)) and result.is_from(patterns, lexicon)

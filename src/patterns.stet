@@ -25,7 +25,7 @@ pub data Patterns {
 }
 
 // Reads lines such as "sh sh SH", "long-a a_e EY", "-ed -ed IH D" and "final-e e silent".
-pub fn Patterns.parse(file: Str) -> Patterns {
+pub fn Patterns.parse(file: Str) -> Patterns fails source.BadLine {
   var patterns = Patterns {}
   for line in source.lines(file) { patterns.add_line(line) }
   patterns
