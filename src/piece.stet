@@ -105,11 +105,7 @@ pub fn first_pieces(patterns: Patterns, letters: [u8], sounds: [Sound]) -> List<
     }
   }
 
-  for at, pattern in patterns.plain {
-    invariant every tried in patterns.plain[..at] {
-      if begins(:whole(tried), letters, sounds) { pieces.has(:whole(tried)) }
-    }
-
+  for pattern in patterns.plain {
     if fits(pattern, letters, sounds) { pieces.push(:whole(pattern)) }
   }
 
