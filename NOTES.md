@@ -2,12 +2,13 @@
 
 ## Open questions about the spec
 - **Is a sight word that's missing from the pronunciation list readable?** The spec says that missing words are unknown, with no exception, so it's unknown until it's added to the list.
-- **Should "cats" wait for the lesson on -s?** It doesn't. Endings are a second way to read a word, and a word that taught patterns spell out in full needs none. Otherwise "seed" (see + ed) would wait for -ed.
-- **What if a word has two pronunciations, like "live"?** It's decodable if either is, since lists give weak forms of words like "and" and "can". The report names such words, for the tutor to check.
+- **Should "cats" wait for the lesson on -s?** It doesn't. Endings are a second way to read a word, and a word that taught patterns spell out in full needs none. Otherwise "seed" (see + ed) would wait for -ed. So "named" is decodable with Magic e, before drop-e is taught.
+- **What if a word has two pronunciations, like "live"?** It's decodable if either is, since lists give weak forms of words like "and" and "can". The report names such words, for the tutor to check, and the band may still be ready.
 - **Does "the most words" count repeats?** Yes. Every count is of running words, which is what the student meets on the page.
 - **Which symbols does a student have to read?** & @ % ‰ ° §, currency signs and mathematical signs count as letters, so "&" and "$5" are words, and are unknown unless they're listed. Emoji and # * / < > | ~ are passed over.
 - **Is "T-shirt" one word, and is "'cause" a quoted "cause"?** Hyphens and periods part words, and an apostrophe at either end is a quotation mark. Only if that leaves an unlisted word is one that's listed with its marks kept whole, such as "yo-yo", "Mr." or "goin'". So where "t", "shirt" and "cause" are listed, knowing "T-shirt" by sight counts for "shirt", and "'cause" is judged as "cause". Preferring the whole form would take a sentence's last "in." for inches.
 - **Should a word's obstacles be the ones that are taught soonest?** They come from one reading, which is chosen for needing little that's untaught, with no regard to the lessons. So "dam" may be listed under am, from a late lesson or none, though a and m would unlock it too. The best next lesson considers every reading.
+- **Should a pattern apply anywhere in a word?** It does. So in the sample course "for" is decodable as f, short o and r, long before Bossy r. Stopping that would take patterns that say what may stand beside them.
 
 ## Rules that must always hold
 1. A word is called decodable only when patterns that my student was taught account for every one of its letters and sounds.
@@ -29,3 +30,5 @@
 - A sight word that can be sounded out is counted as decodable. Knowing "want" by sight doesn't make "wants" readable.
 - A word is listed under each of its obstacles, so their counts overlap.
 - Each lesson is tried by itself on top of what's been taught, without the lessons before it. The earliest wins a tie.
+- If `--sight` is given twice, only the last file is used.
+- A course's file can't be a link to one outside its folder.

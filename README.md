@@ -49,7 +49,7 @@ Check these, since each has another pronunciation that isn't decodable
 | instructional | at least 90% |
 | frustration | fewer |
 
-The exit code is 0 for a report in any band, 1 for a mistake in the course or a passage with no words, 2 for a wrong option or a file that can't be read, and 3 if output was lost.
+The exit code is 0 for a report in any band, 1 for a mistake in the course or a passage with no words, 2 for a wrong option or a file that can't be read, and 3 if output was lost. A closed pipe ends it quietly, with 141.
 
 ## The tutor's files
 All are UTF-8. Except in the passage, `#` begins a comment. A course is a folder with the first three, like sample/course.
@@ -100,14 +100,14 @@ These are proved of the library's verdicts and assessments, for every course, st
 - A word is decodable exactly when the tutor's taught patterns, endings and spelling changes give all of its letters, and all the sounds of one of its listed pronunciations. No reading is overlooked, however many endings or pronunciations the word has.
 - A word is irregular only if it has no reading, even with every pattern taught.
 - An ending is only added to a listed word. Doubling takes a final consonant and drop-e a final e, both before a vowel or y, and y-to-i takes a final y.
-- A word is unknown exactly when the pronunciation list lacks it. The readable words are exactly the decodable ones and the student's listed sight words.
+- A word, in the form that it was found in, is unknown exactly when the pronunciation list lacks it. The readable words are exactly the decodable ones and the student's listed sight words.
 - Teaching more patterns or sight words never lowers the count of readable words. Nor does adding patterns to the course, in any order, whether or not they're taught.
 - The named lesson unlocks as many words as it says, and no lesson unlocks more, by any reading. If none is named, none unlocks any.
 - Each word that was found in the text is counted once, and the band follows its cutoffs with no rounding.
 - Teaching the obstacles that a blocked word is listed under makes it readable, and teaching just some of them doesn't make it decodable. Each is untaught, and is used by the reading that's given for the word. An obstacle's count and first lesson are right, and the largest count comes first.
 
 The proofs begin once the files are parsed and the text is split into words, and they end at the `Assessment`. These are only tested:
-- Reading the files, looking a word up in the list, and finding and normalizing the passage's words.
+- Reading the files, looking a word up in the list, finding and normalizing the passage's words, and telling a word's letters from its marks, as in "yo-yo".
 - Which of a blocked word's readings is chosen. Another may have fewer obstacles, or ones that are taught sooner.
 - Breaking ties, listing the words that a lesson unlocks, and flagging second pronunciations.
 - The printed report and the command, including a book of 400,000 words against a list of 140,000.
