@@ -1,5 +1,5 @@
 // These tests run the real main on a simulated machine.
-import server/scenarios { CommandResult, run_command, write_file }
+import server/scenarios { CommandResult, read_file, run_command, write_file }
 import ./helpers { assessed, tiny_lessons, tiny_patterns, tiny_words }
 import ./report
 
@@ -118,5 +118,72 @@ test "a word that's listed with its hyphen, period or apostrophe is found" with 
       "mr.      known by sight",
       "mat      decodable       m=M  a=AE  t=T",
     ]
+  })
+}
+
+const more_words = """
+  t           T IY1
+  shirt       SH ER1 T
+  t-shirt     T IY1 SH ER2 T
+  m           EH1 M
+  a.m.        EY2 EH1 M
+  hot         HH AA1 T
+  hot-dog     HH AA1 T D AO2 G
+  zig-zag     Z IH1 G Z AE2 G
+  zig-zagged  Z IH1 G Z AE2 G D
+  old         OW1 L D
+  dam         D AE1 M
+  """
+
+// Runs a scene on the sample course, with more words and a pattern that's in no lesson.
+fn with_larger_sample(scene: fn()) {
+  scenarios.run(main, autostart: false, files: sample, () => {
+    add_lines("course/patterns.txt", "am am AE M")
+    add_lines("course/pronunciations.txt", more_words)
+    scene()
+  })
+}
+
+fn add_lines(path: Str, lines: Str) {
+  before = read_file(path) else panic("the sample has this file")
+  write_file(path, "{before}{lines}\n")
+}
+
+fn explained(passage: Str, through: Int, sight: Str = "") -> Text {
+  write_file("sight", sight)
+  run_command("--course course --through {through} --sight sight --explain", input: passage).stdout
+}
+
+test "a joined sight word doesn't count for its parts" with scenarios {
+  with_larger_sample(() => {
+    text = explained("His T-shirt. His shirt.", through: 4, sight: "T-shirt")
+    expect text.starts_with("Band: frustration (too hard for now)\nReadable: 3 of 4 words")
+    expect text.contains("2  decodable\n  1  known by sight\n")
+    expect text.lines().last_items(3) == [
+      "his      decodable       h=HH  i=IH  s=Z",
+      "t-shirt  known by sight",
+      "shirt    irregular",
+    ]
+  })
+}
+
+test "a joined sight word that isn't listed counts for nothing" with scenarios {
+  with_larger_sample(() => {
+    text = explained("a.m. a big-dog", through: 0, sight: "a.m. big-dog")
+    expect text.starts_with("Band: frustration (too hard for now)\nReadable: 1 of 4 words")
+    expect text.lines().last_items(4) == [
+      "a.m.  known by sight",
+      "a     irregular",
+      "big   needs b short-i g  b=B  i=IH  g=G",
+      "dog   needs d short-o g  d=D  o=AO  g=G",
+    ]
+  })
+}
+
+test "a listed joined word counts once, though its parts are listed too" with scenarios {
+  with_larger_sample(() => {
+    text = explained("Hot-dog, big-dog, hot--dog.", through: 2)
+    expect text.starts_with("Band: ready (every word can be read)\nReadable: 5 of 5 words")
+    expect text.lines().last_items(4).map(row => row.cut(' ').0) == ["hot-dog", "big", "dog", "hot"]
   })
 }
