@@ -1,6 +1,10 @@
-fn words_in(text: Str, listed: Str = "") -> List<Text> {
-  split(text, Lexicon.parse(listed.words().map(word => "{word} X").join("\n")))
+import ./helpers { names }
+
+fn listing(listed: Str) -> Lexicon {
+  Lexicon.parse(listed.words().map(word => "{word} X").join("\n"))
 }
+
+fn words_in(text: Str, listed: Str = "") -> List<Text> { split(text, listing(listed)) }
 
 test "punctuation and case are dropped" {
   expect words_in("The cat sat.\r\n\"Run, Sam!\"") == ["the", "cat", "sat", "run", "sam"]
@@ -84,4 +88,38 @@ test "a listed word's marks are never supplied for it" {
 test "every letter has to be accounted for, and so does an inner apostrophe" (parts: List<Sample>) {
   found = parts.map(word => word.found)
   expect letters("'{found.join(each("-", "."))}.") == found.join("")
+}
+
+// There are so few that a word often repeats one, and often has all of its parts listed.
+type Part = a | hot | dog
+
+data Joined { first: Part, rest: List<(Joiner, Part)> } where rest.size > 0
+
+table Joiner | mark: Str {
+  hyphen     | "-"
+  period     | "."
+}
+
+fn Joined.spelling(self) -> Text {
+  @first.name + @rest.map(((joiner, part)) => joiner.mark + part.name).join("")
+}
+
+fn Joined.parts(self) -> List<Text> { ["{@first.name}"] + @rest.map(((_, part)) => "{part.name}") }
+
+fn parts_except(unlisted: [Part]) -> Text {
+  Part.all.filter(part => not unlisted.has(part)).map(part => part.name).join(" ")
+}
+
+test "joined parts are one word exactly when they're listed so" (word: Joined, unlisted: [Part]) {
+  whole = word.spelling() + each("", ".")
+  text = each("_", "_.", "(_),", "‘_’", "--_--", "…_…").replace("_", whole.upper_ascii())
+  expect words_in(text, listed: "{parts_except(unlisted)} {whole}") == [whole]
+  expect words_in(text, listed: parts_except(unlisted)) == word.parts()
+}
+
+test "a joined sight word stands for no word but itself" (word: Joined, unlisted: [Part]) {
+  whole = word.spelling() + each("", ".")
+  file = "the {whole}, said"
+  expect parse_list(file, listing("{parts_except(unlisted)} {whole}")) == names("the {whole} said")
+  expect parse_list(file, listing(parts_except(unlisted))) == names("the said")
 }
