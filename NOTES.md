@@ -6,7 +6,7 @@
 - **What if a word has two pronunciations, like "live"?** It's decodable if either is, since lists give weak forms of words like "and" and "can". The report names such words, for the tutor to check, and the band may still be ready.
 - **Does "the most words" count repeats?** Yes. Every count is of running words, which is what the student meets on the page.
 - **Which symbols does a student have to read?** & @ % ‰ ° §, currency signs and mathematical signs count as letters, so "&" and "$5" are words, and are unknown unless they're listed. Emoji and # * / < > | ~ are passed over.
-- **Is "T-shirt" one word, and is "'cause" a quoted "cause"?** Hyphens and periods part words, and an apostrophe at either end is a quotation mark. Only if that leaves an unlisted word is one that's listed with its marks kept whole, such as "yo-yo", "Mr." or "goin'". So where "t", "shirt" and "cause" are listed, knowing "T-shirt" by sight counts for "shirt", and "'cause" is judged as "cause". Preferring the whole form would take a sentence's last "in." for inches.
+- **Is a listed joined word found inside a longer one?** It isn't. All the parts that single marks join are looked up together, so an unlisted "big-T-shirt" is big, t and shirt, even if "t-shirt" is listed.
 - **Should a word's obstacles be the ones that are taught soonest?** They come from one reading, which is chosen for needing little that's untaught, with no regard to the lessons. So "dam" may be listed under am, from a late lesson or none, though a and m would unlock it too. The best next lesson considers every reading.
 - **Should a pattern apply anywhere in a word?** It does. So in the sample course "for" is decodable as f, short o and r, long before Bossy r. Stopping that would take patterns that say what may stand beside them.
 
@@ -17,11 +17,13 @@
 4. The lesson that's named unlocks as many words as it says, and no other lesson unlocks more.
 5. Every word of the passage is counted once, and a passage is never banded as easier than it is.
 6. If I teach the obstacles that are listed for a word, my student can read it, and none of them can be skipped.
+7. Knowing a joined word by sight never makes any other word readable.
 
 ## Other rules
 - Case is ignored, and curly apostrophes and stand-ins such as ´ count as straight ones. A numeral is a word, so it's unknown unless it's listed, and a comma or a colon parts two, as in 1,000.
 - A character that stands for a lost letter, such as U+FFFD or a PDF's private ligature, stays in its word, which is then unknown.
 - An apostrophe inside a word is a letter that some pattern has to account for, such as the ending -'s. One at either end needs no pattern, and nor does a hyphen or a period.
+- A dash or an ellipsis never joins words. In a passage, a period beside a hyphen parts them too, as in "a.m.-p.m.", unless the whole is listed. Among the sight words, that unlisted whole counts for nothing.
 - A final 0, 1 or 2 on an ARPAbet vowel in capitals, as in EY1, is stress, and is ignored. Any other sound is taken as written, so oo1 and oo2 are two sounds.
 - A split pattern's gap holds exactly one plain pattern, so "paste" needs a pattern for st.
 - Endings can be stacked, as in "helpers". Each base has to keep its listed sounds.

@@ -22,29 +22,32 @@ pub fn normalize(text: Str) -> Text {
   unicode.lower(unicode.nfkc(visible))
 }
 
-// Returns the text's words in order, normalized. A hyphen or a period parts two words, and an
-// apostrophe at either end of one is taken for a quotation mark. But if that leaves an unlisted
-// word, one that's listed with its marks is kept whole, such as yo-yo, Mr. or goin'.
+// Returns the text's words in order, normalized. Parts that are joined by hyphens or periods are
+// one word if they're listed that way, such as yo-yo or a.m., and otherwise each is a word.
 pub fn split(text: Str, lexicon: Lexicon) -> List<Text> {
-  // A dash or an ellipsis never joins two words.
-  spaced = normalize(text).replace("--", " ").replace("..", ". ")
-
   var found = List<Text>()
-  for run in unicode.split_where(spaced, c => not (is_word_char(c) or is_joiner(c))) {
-    parts = bare_words(run)
-    if not parts.all(word => lexicon.has(word)) and listed_form(run, lexicon) is some(whole) {
-      found.push(whole)
+  for_each_run(text, run => {
+    if one_word(run, lexicon) is some(word) {
+      found.push(word)
     } else {
-      for word in parts { found.push(word) }
+      found.append(separate_words(run, lexicon))
     }
-  }
+  })
 
   found
 }
 
-// Reads a list such as the student's sight words, in any layout, with comments.
+// Reads a list such as the student's sight words, in any layout, with comments. An entry never
+// stands for its parts, since knowing T-shirt isn't knowing shirt.
 pub fn parse_list(file: Str, lexicon: Lexicon) -> Set<Text> {
-  Set.of(source.lines(file).flat_map(line => split(line.text, lexicon)))
+  var found = Set<Text>()
+  for line in source.lines(file) {
+    for_each_run(line.text, run => {
+      if one_word(run, lexicon) is some(word) { found.add(word) }
+    })
+  }
+
+  found
 }
 
 // Returns what patterns have to account for in a word, which for yo-yo is yoyo.
@@ -53,6 +56,40 @@ pub fn letters(spelling: Str) -> Text {
 
   spelling.trim_chars("'").replace("-", "").replace(".", "")
 }
+
+// A run is a stretch of the normalized text that has only letters and marks.
+fn for_each_run(text: Str, visit: fn(Str)) {
+  // A dash or an ellipsis never joins two words.
+  spaced = normalize(text).replace("--", " ").replace("..", ". ")
+  for run in unicode.split_where(spaced, c => not (is_word_char(c) or is_joiner(c))) { visit(run) }
+}
+
+// Returns none if the run has no word, or several. Marks at a word's ends are taken for punctuation
+// unless it's only listed with them, as Mr. or goin' may be.
+fn one_word(run: Str, lexicon: Lexicon) -> Text? {
+  match bare_words(run) {
+    [] => none
+    [word] => if lexicon.has(word) { word } else { listed_form(run, lexicon) else word }
+    else => listed_form(run, lexicon)
+  }
+}
+
+// Parts a run that isn't listed. Two marks in a row may still end a word that is, as in a.m.-p.m.
+fn separate_words(run: Str, lexicon: Lexicon) -> List<Text> {
+  var found = List<Text>()
+  spaced = run.replace(".-", ". ").replace("-.", " ")
+  for stretch in spaced.words() {
+    if is_joined(stretch) and listed_form(stretch, lexicon) is some(whole) {
+      found.push(whole)
+    } else {
+      for word in bare_words(stretch) { found.push(word) }
+    }
+  }
+
+  found
+}
+
+fn is_joined(run: Str) -> Bool { bare_words(run).size > 1 }
 
 fn bare_words(run: Str) -> List<Str> {
   unicode.split_where(run, is_joiner)

@@ -73,11 +73,19 @@ test "a text has the same words however its apostrophes are typed" (parts: List<
   }
 }
 
-test "a word keeps its marks only if it can't be looked up without them" {
+test "a word keeps the marks at its ends only if it can't be looked up without them" {
   expect words_in("Hot\u{2011}dog, Mr. 'Cause.", listed: "hot-dog dog mr. 'cause")
     == ["hot-dog", "mr.", "'cause"]
   expect words_in("'Cause left-handed in.", listed: "'cause cause left-handed left handed in. in")
-    == ["cause", "left", "handed", "in"]
+    == ["cause", "left-handed", "in"]
+}
+
+test "a joined word is found beside two marks, but not inside a longer one" {
+  listed = "a m a.m. p.m. t-shirt u.s. u.s.-made"
+  expect words_in("9 a.m.-5 p.m.", listed) == ["9", "a.m.", "5", "p.m."]
+  expect words_in("U.S.-made U.S.-born", listed) == ["u.s.-made", "u.s.", "born"]
+  expect words_in("big-T-shirt", listed) == ["big", "t", "shirt"]
+  expect parse_list("U.S.-born big-T-shirt", listing(listed)).is_empty()
 }
 
 test "a listed word's marks are never supplied for it" {
