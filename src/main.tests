@@ -154,6 +154,10 @@ fn explained(passage: Str, through: Int, sight: Str = "") -> Text {
   run_command("--course course --through {through} --sight sight --explain", input: passage).stdout
 }
 
+fn obstacle_lines(text: Str) -> List<Str> {
+  text.lines().filter_map(line => line.strip_prefix("Obstacle: "))
+}
+
 test "a joined sight word doesn't count for its parts" with scenarios {
   with_larger_sample(() => {
     text = explained("His T-shirt. His shirt.", through: 4, sight: "T-shirt")
@@ -185,5 +189,15 @@ test "a listed joined word counts once, though its parts are listed too" with sc
     text = explained("Hot-dog, big-dog, hot--dog.", through: 2)
     expect text.starts_with("Band: ready (every word can be read)\nReadable: 5 of 5 words")
     expect text.lines().last_items(4).map(row => row.cut(' ').0) == ["hot-dog", "big", "dog", "hot"]
+  })
+}
+
+test "a joined word takes an ending" with scenarios {
+  with_larger_sample(() => {
+    early = explained("zig-zagged", through: 6)
+    expect early.contains("1  not taught yet\n") and early.contains("Best next: lesson 9 ")
+    expect obstacle_lines(early) == ["doubling (lesson 9) blocks 1 word"]
+    expect explained("zig-zagged", through: 9).lines().last()
+      == "zig-zagged  decodable  z=Z  i=IH  g=G  z=Z  a=AE  g=G  (doubling)  -ed=D"
   })
 }
