@@ -38,7 +38,8 @@ pub fn Course.new(edit rng: random.Rng) -> Course {
     }
   }
 
-  for _ in 0..8 { course.list_family(edit rng) }
+  for _ in 0..8 { course.list_family(edit rng, marks: [""]) }
+  for _ in 0..4 { course.list_family(edit rng, marks: ["", "-", "-", "."]) }
 
   // A lesson that names a pattern which the course lacks is refused.
   names = Set.of(course.rules.map(rule => rule.name) + changes).keys()
@@ -50,26 +51,39 @@ pub fn Course.new(edit rng: random.Rng) -> Course {
 }
 
 // Lists a word and a stack of its endings. Some are misspelled, left out or said in two ways.
-fn Course.list_family(edit self, edit rng: random.Rng) {
+// One of the marks comes between each two parts of the word.
+fn Course.list_family(edit self, edit rng: random.Rng, marks: [Str]) {
   parts = plain[..] + [("abe", "EB"), ("ibbe", "IAB")]
   var word = Listing { spelling: "", sounds: "" }
   while word.sounds.is_empty() or rng.below(2) == 0 {
     (spelling, sounds) = parts[rng.below(parts.size)]
-    word = Listing { spelling: word.spelling + spelling, sounds: word.sounds + sounds }
+    mark = if word.spelling.is_empty() { "" } else { marks[rng.below(marks.size)] }
+    word = Listing { spelling: word.spelling + mark + spelling, sounds: word.sounds + sounds }
   }
 
-  @listings.push_unique(word)
+  @list(word, edit rng)
   for _ in 0..rng.below(5) {
     (ending, sounds) = endings[rng.below(endings.size)]
     (most, last) = (word.spelling.first_bytes(word.spelling.size - 1), word.spelling.last_bytes(1))
     joints: List<Text> = [last, last, last, last + last, "", "i"]
     joint = joints[rng.below(joints.size)]
     word = Listing { spelling: most + joint + ending[1..], sounds: word.sounds + sounds }
-    if rng.below(8) > 0 { @listings.push_unique(word) }
+    if rng.below(8) > 0 { @list(word, edit rng) }
     if rng.below(8) == 0 {
       @listings.push_unique(Listing { ..word, sounds: word.sounds.replace("A", "E") })
     }
   }
+}
+
+// A joined word is sometimes listed with fewer marks, or with others.
+fn Course.list(edit self, word: Listing, edit rng: random.Rng) {
+  spelling = match rng.below(8) {
+    0 => word.spelling.replace("-", "")
+    1 => word.spelling.replace("-", ".")
+    else => word.spelling
+  }
+
+  @listings.push_unique(Listing { ..word, spelling })
 }
 
 pub fn Course.pattern_file(self) -> Text {
@@ -90,23 +104,40 @@ fn written(sounds: Str) -> Text {
 
 // For each of the word's pronunciations, returns whether it can be sounded out.
 pub fn Course.attempts(self, spelling: Str, taught: [Text]) -> List<Bool> {
-  @listings.filter(word => word.spelling == spelling).map(word => @decodes(word, taught))
+  @listings
+    .filter(word => word.spelling == spelling)
+    .map(word => @decodes(word, word.marks(), taught))
 }
 
-fn Course.decodes(self, word: Listing, taught: [Text]) -> Bool {
+// The marks are those of the word on the page. Each of its bases has the same ones, or none.
+fn Course.decodes(self, word: Listing, marks: [(Int, Char)], taught: [Text]) -> Bool {
   rules = @rules.filter(rule => taught.has(rule.name))
   for rule in rules {
     ending = rule.spelling.strip_prefix("-") else continue
     for base in @listings {
       if word.sounds.strip_suffix(rule.sounds) == base.sounds
-          and joinings(base.spelling, ending, taught).has(word.spelling)
-          and @decodes(base, taught) {
+          and joinings(base.letters(), ending, taught).has(word.letters())
+          and (base.marks().is_empty()
+            or base.marks() == marks.filter(((at, _)) => at < base.letters().size))
+          and @decodes(base, marks, taught) {
         return true
       }
     }
   }
 
-  spells_out(word.spelling, word.sounds, rules)
+  spells_out(word.letters(), word.sounds, rules)
+}
+
+fn Listing.letters(self) -> Text { @spelling.replace("-", "").replace(".", "") }
+
+// Returns each hyphen or period, with the number of letters that come before it.
+fn Listing.marks(self) -> List<(Int, Char)> {
+  var found = List<(Int, Char)>()
+  for at, c in @spelling.char_list() {
+    if c is '-' | '.' { found.push((at - found.size, c)) }
+  }
+
+  found
 }
 
 fn joinings(base: Str, ending: Str, taught: [Text]) -> List<Text> {

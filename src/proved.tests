@@ -39,7 +39,7 @@ fn Case.verdict(self, word: Str) -> Str {
 const verdicts = ["decodable", "known by sight", "not taught yet", "irregular", "unknown"]
 
 test "the made-up cases have every verdict, and the hard kinds of word" {
-  cases = List.filled_by(30, seed => Case.new(u64(seed)))
+  cases = List.filled_by(60, seed => Case.new(u64(seed)))
   for verdict in verdicts {
     expect cases.any(case => case.story.any(word => case.verdict(word) == verdict))
   }
@@ -49,6 +49,11 @@ test "the made-up cases have every verdict, and the hard kinds of word" {
   expect findings.any(finding => finding.is_ambiguous)
   expect findings.any(finding => finding.verdict is :blocked(_, needs) and needs.size >= 4)
   expect readings.any(how => how.breakdown.suffixes.size >= 3)
+  expect findings.any(
+    found => found.spelling.has('-')
+      and found.verdict is :decodable(how) | :blocked(how, _)
+      and how.breakdown.suffixes.size >= 2
+  )
   for name in all_names { expect readings.any(how => how.names().has(name)) }
 }
 
