@@ -26,7 +26,7 @@
 - A dash or an ellipsis never joins words. In a passage, a period beside a hyphen parts them too, as in "a.m.-p.m.", unless the whole is listed. Among the sight words, that unlisted whole counts for nothing.
 - A final 0, 1 or 2 on an ARPAbet vowel in capitals, as in EY1, is stress, and is ignored. Any other sound is taken as written, so oo1 and oo2 are two sounds.
 - A split pattern's gap holds exactly one plain pattern, so "paste" needs a pattern for st.
-- Endings can be stacked, as in "helpers". Each base has to keep its listed sounds.
+- Endings can be stacked, as in "helpers". Each base has to keep its listed sounds. In a joined word, some bases may be listed with the marks and others without.
 - A consonant is doubled, or an e dropped, only before an ending that begins with a, e, i, o, u or y. The consonants are the other letters from a to z. Any final y may become i, before any ending.
 - A pattern that's named `doubling`, `drop-e` or `y-to-i` is refused.
 - A sight word that can be sounded out is counted as decodable. Knowing "want" by sight doesn't make "wants" readable.

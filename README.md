@@ -67,7 +67,7 @@ All are UTF-8. Except in the passage, `#` begins a comment. A course is a folder
     Magic e: long-a
     Past tense: -ed doubling drop-e
 
-**pronunciations.txt** has a word and its sounds on each line, in the CMU Pronouncing Dictionary's format. Any notation will do if the patterns use the same one. An ending comes off only if the base is listed too, so list "bake" as well as "baked".
+**pronunciations.txt** has a word and its sounds on each line, in the CMU Pronouncing Dictionary's format. Any notation will do if the patterns use the same one. An ending comes off only if the base is listed too, so list "bake" as well as "baked". A joined word's base may be listed with the same marks or with none, so "zig-zag" or "zigzag" serves for "zig-zagged".
 
     bake   B EY1 K
     baked  B EY1 K T
@@ -101,7 +101,7 @@ A `Passage` can be assessed for any number of students. For one word, use `Word.
 These are proved of the library's verdicts and assessments, for every course, student and text. src/proved.stet has the rules that span several calls, and src/proofs/ has the lemmas.
 - A word is decodable exactly when the tutor's taught patterns, endings and spelling changes give all of its letters, and all the sounds of one of its listed pronunciations. No reading is overlooked, however many endings or pronunciations the word has.
 - A word is irregular only if it has no reading, even with every pattern taught.
-- An ending is only added to a listed word. Doubling takes a final consonant and drop-e a final e, both before a vowel or y, and y-to-i takes a final y.
+- An ending is only added to a base that's listed, under one of the spellings that are tried for it. Doubling takes a final consonant and drop-e a final e, both before a vowel or y, and y-to-i takes a final y.
 - A word, in the form that it was found in, is unknown exactly when the pronunciation list lacks it. The readable words are exactly the decodable ones and the student's listed sight words.
 - Teaching more patterns or sight words never lowers the count of readable words. Nor does adding patterns to the course, in any order, whether or not they're taught.
 - The named lesson unlocks as many words as it says, and no lesson unlocks more, by any reading. If none is named, none unlocks any.
@@ -109,7 +109,8 @@ These are proved of the library's verdicts and assessments, for every course, st
 - Teaching the obstacles that a blocked word is listed under makes it readable, and teaching just some of them doesn't make it decodable. Each is untaught, and is used by the reading that's given for the word. An obstacle's count and first lesson are right, and the largest count comes first.
 
 The proofs begin once the files are parsed and the text is split into words, and they end at the `Assessment`. These are only tested:
-- Reading the files, looking a word up in the list, finding and normalizing the passage's words, and telling a word's letters from its marks, as in "yo-yo".
+- Reading the files, looking a word up in the list, finding and normalizing the passage's words, telling a word's letters from its marks, as in "yo-yo", and choosing the spellings to try for a base.
+- That a joined sight word never counts for its parts.
 - Which of a blocked word's readings is chosen. Another may have fewer obstacles, or ones that are taught sooner.
 - Breaking ties, listing the words that a lesson unlocks, and flagging second pronunciations.
 - The printed report and the command, including a book of 400,000 words against a list of 140,000.

@@ -10,7 +10,6 @@ import ./lexicon { Lexicon }
 import ./patterns { Patterns }
 import ./reading { Reading }
 import ./sound { Sound }
-import ./words
 
 // `taught` has the names of patterns and spelling changes. The sight words are normalized, as
 // `words.split` returns them.
@@ -75,7 +74,7 @@ spec fn has_every_route(
   lexicon: Lexicon,
 ) -> Bool {
   every breakdown: Breakdown {
-    if breakdown.explains(words.letters(spelling), sounds, patterns.endings, lexicon) {
+    if breakdown.explains(spelling, sounds, patterns.endings, lexicon) {
       any route in routes { route.sounds == sounds and route.breakdown == breakdown }
     }
   }
@@ -84,7 +83,7 @@ spec fn has_every_route(
 spec fn Route.is_from(self, spelling: Str, patterns: Patterns, lexicon: Lexicon) -> Bool {
   opaque
   lexicon.lists(spelling, @sounds)
-    and @breakdown.explains(words.letters(spelling), @sounds, patterns.endings, lexicon)
+    and @breakdown.explains(spelling, @sounds, patterns.endings, lexicon)
     and @chart.uses_only(patterns)
     and @chart.is_complete(patterns)
 }
@@ -96,7 +95,7 @@ pub fn Word.new(spelling: Str, patterns: Patterns, lexicon: Lexicon) -> Word {
   pronunciations = lexicon.pronunciations(spelling)
   var routes = List<Route>()
   for sounds in pronunciations {
-    for breakdown in breakdowns(words.letters(spelling), sounds, patterns.endings, lexicon) {
+    for breakdown in breakdowns(spelling, sounds, patterns.endings, lexicon) {
       chart = Chart.new(patterns, breakdown.base, breakdown.sounds)
       routes.push(Route { sounds, breakdown, chart })
     }

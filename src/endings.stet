@@ -4,6 +4,7 @@ part proofs/endings
 import ./lexicon { Lexicon }
 import ./patterns { Ending }
 import ./sound { Sound }
+import ./words
 
 // The ways that an ending changes its base's spelling, as in hopped, hoping and cried. A lesson
 // teaches one by its label, as it does a pattern.
@@ -71,21 +72,30 @@ spec fn may_change(base: [u8], change: SpellingChange?, ending: Ending) -> Bool 
 }
 
 // Each suffix in turn is added to a listed word, with a spelling change that may apply to it.
-spec fn can_take(base: [u8], sounds: [Sound], suffixes: [Suffix], lexicon: Lexicon) -> Bool {
+spec fn can_take(
+  base: [u8],
+  sounds: [Sound],
+  suffixes: [Suffix],
+  word: Str,
+  lexicon: Lexicon,
+) -> Bool {
   first = suffixes.first() else return true
   longer = stem_of(base, first.change) + first.ending.letters.bytes
-  is_listed(base, sounds, lexicon)
+  is_listed(base, sounds, word, lexicon)
     and may_change(base, first.change, first.ending)
-    and can_take(longer, sounds + first.ending.sounds, suffixes[1..], lexicon)
+    and can_take(longer, sounds + first.ending.sounds, suffixes[1..], word, lexicon)
 }
 
-spec fn is_listed(letters: [u8], sounds: [Sound], lexicon: Lexicon) -> Bool {
-  any word: Text {
-    word.bytes == letters and any listed in lexicon.pronunciations(word) { listed == sounds }
+spec fn is_listed(letters: [u8], sounds: [Sound], word: Str, lexicon: Lexicon) -> Bool {
+  opaque
+  any base: Text {
+    base.bytes == letters and any spelling in words.base_spellings(base, word) {
+      any listed in lexicon.pronunciations(spelling) { listed == sounds }
+    }
   }
 }
 
-// Adding some of the endings to the base, as the rules allow, gives exactly this word.
+// Adding some of the endings to the base, as the rules allow, gives this word's letters and sounds.
 pub spec fn Breakdown.explains(
   self,
   word: Str,
@@ -93,9 +103,9 @@ pub spec fn Breakdown.explains(
   endings: [Ending],
   lexicon: Lexicon,
 ) -> Bool {
-  spelled_with(@base.bytes, @suffixes) == word.bytes
+  spelled_with(@base.bytes, @suffixes) == words.letters(word).bytes
     and said_with(@sounds, @suffixes) == sounds
-    and can_take(@base.bytes, @sounds, @suffixes, lexicon)
+    and can_take(@base.bytes, @sounds, @suffixes, word, lexicon)
     and every suffix in @suffixes { endings.has(suffix.ending) }
 }
 
@@ -113,7 +123,7 @@ pub fn breakdowns(
   }
 
   var found = List<Breakdown>()
-  var layer: List<Breakdown> = [Breakdown { base: word, sounds, suffixes: [] }]
+  var layer: List<Breakdown> = [Breakdown { base: words.letters(word), sounds, suffixes: [] }]
   spec var depth = 0  // How many suffixes each breakdown in the layer has.
   while not layer.is_empty() {
     invariant every breakdown in layer { breakdown.explains(word, sounds, endings, lexicon) }
@@ -129,7 +139,7 @@ pub fn breakdowns(
       }
     }
 
-    next_layer = layer.flat_map(breakdown => breakdown.shorter_bases(endings, lexicon))
+    next_layer = layer.flat_map(breakdown => breakdown.shorter_bases(word, endings, lexicon))
     prove every breakdown: Breakdown {
       if breakdown.explains(word, sounds, endings, lexicon)
           and breakdown.suffixes.size == depth + 1 {
@@ -154,10 +164,16 @@ pub fn breakdowns(
 }
 
 // This is the other breakdown with one more ending taken off.
-spec fn Breakdown.refines(self, other: Breakdown, endings: [Ending], lexicon: Lexicon) -> Bool {
+spec fn Breakdown.refines(
+  self,
+  other: Breakdown,
+  word: Str,
+  endings: [Ending],
+  lexicon: Lexicon,
+) -> Bool {
   first = @suffixes.first() else return false
   endings.has(first.ending)
-    and lexicon.lists(@base, @sounds)
+    and is_listed(@base.bytes, @sounds, word, lexicon)
     and @lacks(first.ending, first.change, other)
 }
 
@@ -172,21 +188,32 @@ spec fn Breakdown.lacks(self, ending: Ending, change: SpellingChange?, other: Br
 const changes: List<SpellingChange?> = [none, :doubling, :drop_e, :y_to_i]
 
 // Takes one more ending off. What's left has to be a listed word, or bring would be br + ing.
-fn Breakdown.shorter_bases(self, endings: [Ending], lexicon: Lexicon) -> List<Breakdown> {
-  claim every shorter in result { shorter.refines(self, endings, lexicon) }
+fn Breakdown.shorter_bases(
+  self,
+  word: Str,
+  endings: [Ending],
+  lexicon: Lexicon,
+) -> List<Breakdown> {
+  claim every shorter in result { shorter.refines(self, word, endings, lexicon) }
   claim every shorter: Breakdown {
-    if shorter.refines(self, endings, lexicon) { result.has(shorter) }
+    if shorter.refines(self, word, endings, lexicon) { result.has(shorter) }
   }
 
   var found = List<Breakdown>()
   for ending in endings {
     for change in changes {
       shorter = @without(ending, change) else continue
-      if lexicon.lists(shorter.base, shorter.sounds) { found.push(shorter) }
+      if shorter.has_listed_base(word, lexicon) { found.push(shorter) }
     }
   }
 
   found
+}
+
+fn Breakdown.has_listed_base(self, word: Str, lexicon: Lexicon) -> Bool {
+  claim result == is_listed(@base.bytes, @sounds, word, lexicon)
+
+  words.base_spellings(@base, word).any(spelling => lexicon.lists(spelling, @sounds))
 }
 
 fn Breakdown.without(self, ending: Ending, change: SpellingChange?) -> Breakdown? {

@@ -98,3 +98,25 @@ test "the base has to be a listed word" {
 }
 
 test "the base has to keep its sounds" { expect taken_apart("dos", "D AA S").is_empty() }
+
+test "a joined word's base is listed with the same marks, or with none" {
+  expect is_joined(each("zig-zag", "zigzag"), "ed", "zig-zagged")
+  expect not is_joined(each("zig.zag", "zi-gzag", "zig-zag.", "zag"), "ed", "zig-zagged")
+  expect not is_joined("zig-zag", "ed", "zigzagged")
+  expect not is_joined("merry-goround", "s", "merry-go-rounds")
+}
+
+test "a joined word's base may have its last letter changed, or marks at its ends" {
+  (base, ending, word) = each(
+    ("ice-skate", "ing", "ice-skating"),
+    ("deep-fry", "ed", "deep-fried"),
+    ("café-bar", "s", "café-bars"),
+    ("o.k.", "'d", "o.k.'d"),
+    ("sq.yd.", "s", "sq.yds."),
+    ("x-ray", "ed", "x-ray-ed"),
+    ("'ot-dog", "s", "'ot-dogs"),
+    ("jack-o'-lantern", "s", "jack-o'-lanterns"),
+    ("zig-zag", "in", "zig-zaggin'"),
+  )
+  expect is_joined(base, ending, word)
+}

@@ -4,7 +4,6 @@ import ./endings { Breakdown }
 import ./lexicon { Lexicon }
 import ./patterns { Patterns }
 import ./sound { Sound }
-import ./words
 
 // `sounds` are the whole word's, and `alignment` is of the breakdown's base.
 pub data Reading { sounds: List<Sound>, breakdown: Breakdown, alignment: Alignment }
@@ -14,7 +13,7 @@ pub data Reading { sounds: List<Sound>, breakdown: Breakdown, alignment: Alignme
 pub spec fn Reading.accounts_for(self, word: Str, patterns: Patterns, lexicon: Lexicon) -> Bool {
   opaque
   lexicon.lists(word, @sounds)
-    and @breakdown.explains(words.letters(word), @sounds, patterns.endings, lexicon)
+    and @breakdown.explains(word, @sounds, patterns.endings, lexicon)
     and @alignment.accounts_for(@breakdown.base.bytes, @breakdown.sounds)
     and @alignment.uses_only(patterns)
 }

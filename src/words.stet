@@ -57,6 +57,30 @@ pub fn letters(spelling: Str) -> Text {
   spelling.trim_chars("'").replace("-", "").replace(".", "")
 }
 
+// Returns the spellings under which a base of this word may be listed: its bare letters, or a
+// joined word's marks in the same places. So zig-zagged may come from zigzag or from zig-zag.
+pub fn base_spellings(base: Str, word: Str) -> List<Text> {
+  claim never panics
+
+  var spellings: List<Text> = [base]
+  if not is_joined(word) { return spellings }
+
+  // The letters are taken from the base, since an ending may have changed the last one.
+  var marked = "", unwritten = base.char_list().reversed()
+  for c in word.chars {
+    if is_joiner(c) or (c == '\'' and marked.is_empty()) {
+      marked.push_char(c)
+    } else if unwritten.pop() is some(letter) {
+      marked.push_char(letter)
+    }
+
+    // A mark after its last letter may be the base's, as in o.k.'d, or not, as in x-ray-ed.
+    if unwritten.is_empty() { spellings.push_unique(marked) }
+  }
+
+  spellings
+}
+
 // A run is a stretch of the normalized text that has only letters and marks.
 fn for_each_run(text: Str, visit: fn(Str)) {
   // A dash or an ellipsis never joins two words.

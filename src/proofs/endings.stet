@@ -9,9 +9,11 @@ proof fn refining_keeps_the_word(
   endings: [Ending],
   lexicon: Lexicon,
 ) {
-  about shorter.refines(longer, endings, lexicon), longer.explains(word, sounds, endings, lexicon)
+  about shorter.refines(longer, word, endings, lexicon),
+    longer.explains(word, sounds, endings, lexicon)
 
-  require shorter.refines(longer, endings, lexicon), longer.explains(word, sounds, endings, lexicon)
+  require shorter.refines(longer, word, endings, lexicon),
+    longer.explains(word, sounds, endings, lexicon)
 
   claim shorter.explains(word, sounds, endings, lexicon)
 }
@@ -26,7 +28,8 @@ proof fn has_longer_base(
 ) {
   require shorter.explains(word, sounds, endings, lexicon), shorter.suffixes.size > 0
   claim any longer: Breakdown {
-    longer.explains(word, sounds, endings, lexicon) and shorter.refines(longer, endings, lexicon)
+    longer.explains(word, sounds, endings, lexicon)
+      and shorter.refines(longer, word, endings, lexicon)
   }
 
   first = shorter.suffixes[0]
@@ -35,16 +38,16 @@ proof fn has_longer_base(
   said = shorter.sounds + first.ending.sounds
   if suffixes.is_empty() {
     // With no suffix left, it's the word itself.
-    longer = Breakdown { base: word, sounds, suffixes }
+    longer = Breakdown { base: words.letters(word), sounds, suffixes }
     prove longer.explains(word, sounds, endings, lexicon)
-      and shorter.refines(longer, endings, lexicon)
+      and shorter.refines(longer, word, endings, lexicon)
   } else {
     // The letters are valid text, since they spell a listed word.
-    prove is_listed(letters, said, lexicon)
+    prove is_listed(letters, said, word, lexicon)
     longer = Breakdown { base: letters.utf8() else "", sounds: said, suffixes }
     prove longer.base.bytes == letters
     prove longer.explains(word, sounds, endings, lexicon)
-      and shorter.refines(longer, endings, lexicon)
+      and shorter.refines(longer, word, endings, lexicon)
   }
 }
 
@@ -69,7 +72,7 @@ proof fn none_is_deeper(
     has_longer_base(breakdown, word, sounds, endings, lexicon)
     prove every longer: Breakdown {
       if longer.explains(word, sounds, endings, lexicon)
-          and breakdown.refines(longer, endings, lexicon) {
+          and breakdown.refines(longer, word, endings, lexicon) {
         longer.suffixes.size < depth
       }
     } by {
