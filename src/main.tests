@@ -201,3 +201,29 @@ test "a joined word takes an ending" with scenarios {
       == "zig-zagged  decodable  z=Z  i=IH  g=G  z=Z  a=AE  g=G  (doubling)  -ed=D"
   })
 }
+
+test "the student knows the words of both sight files" with scenarios {
+  files = each("--sight class --sight own", "--sight own --sight class")
+  with_larger_sample(() => {
+    write_file("class", "a the")
+    write_file("own", "said")
+    text = run_command("--course course --through 12 {files} story.txt").stdout
+    expect text.starts_with("Band: independent")
+    expect text.lines()[1..7] == [
+      "Readable: 43 of 44 words (97%)",
+      "  34  decodable",
+      "   9  known by sight",
+      "   0  not taught yet",
+      "   0  irregular",
+      "   1  unknown",
+    ]
+  })
+}
+
+test "there's no report if either sight file can't be read" with scenarios {
+  files = each("--sight lost --sight sight.txt", "--sight sight.txt --sight lost")
+  with_larger_sample(() => {
+    expect run_command("--course course --through 12 {files} story.txt")
+      == refusal(2, "\"lost\": no such file or folder")
+  })
+}
