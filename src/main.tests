@@ -227,3 +227,20 @@ test "there's no report if either sight file can't be read" with scenarios {
       == refusal(2, "\"lost\": no such file or folder")
   })
 }
+
+type SightWord = the | tap | mat | ship
+type SightFiles = List<List<SightWord>> where it.size <= 5
+
+test "each sight file adds its words to those of the others" (files: SightFiles) with scenarios {
+  with_tool(() => {
+    var command = "--course course --through 0", known = Set<SightWord>()
+    for at, listed in files {
+      // With no line break after it, this comment would swallow a file that was joined on.
+      write_file("sight{at}", listed.map(word => word.name).join(" ") + " # so far")
+      command.add(" --sight sight{at}")
+      known.extend(listed)
+      expect run_command(command, input: "the tap mat ship").stdout
+        .contains("Readable: {known.size} of 4 words")
+    }
+  })
+}
