@@ -18,6 +18,7 @@
 5. Every word of the passage is counted once, and a passage is never banded as easier than it is.
 6. If I teach the obstacles that are listed for a word, my student can read it, and none of them can be skipped.
 7. Knowing a joined word by sight never makes any other word readable.
+8. Giving one more sight file never lowers the count of readable words.
 
 ## Other rules
 - Case is ignored, and curly apostrophes and stand-ins such as ´ count as straight ones. A numeral is a word, so it's unknown unless it's listed, and a comma or a colon parts two, as in 1,000.
@@ -32,5 +33,4 @@
 - A sight word that can be sounded out is counted as decodable. Knowing "want" by sight doesn't make "wants" readable.
 - A word is listed under each of its obstacles, so their counts overlap.
 - Each lesson is tried by itself on top of what's been taught, without the lessons before it. The earliest wins a tie.
-- If `--sight` is given twice, only the last file is used.
 - A course's file can't be a link to one outside its folder.

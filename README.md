@@ -72,7 +72,7 @@ All are UTF-8. Except in the passage, `#` begins a comment. A course is a folder
     bake   B EY1 K
     baked  B EY1 K T
 
-**The sight words** are in a file of their own, in any layout.
+**The sight words** are in a file of their own, in any layout. Repeat `--sight` for several files, and the student knows the words of them all.
 
 **A joined word,** such as "T-shirt" or "a.m.", is one word whenever pronunciations.txt has it with those hyphens or periods. Otherwise a passage has its parts as separate words, and among the sight words it counts for nothing. Marks at a word's ends are kept only if the list lacks the word without them. So where "in" and "cause" are listed, "in." and "'cause" are taken for those, in a passage and among the sight words.
 

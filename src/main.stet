@@ -6,12 +6,12 @@ import ../readable { BadLine, Lexicon, NoSuchLesson, NoWords, Passage, Patterns,
 
 // Judges whether a student can sound out a passage with the patterns taught so far.
 data Options {
-  passage: cli.File?,  // the text to judge, or else standard input
-  course: cli.File,    // the folder with patterns.txt, lessons.txt and pronunciations.txt
-  through: Int,        // lessons 1 to N have been taught
-  also: List<Int>,     // a later lesson that has been taught too
-  sight: cli.File?,    // the words that the student knows by sight
-  explain: Bool,       // also show how each word's letters and sounds line up
+  passage: cli.File?,     // the text to judge, or else standard input
+  course: cli.File,       // the folder with patterns.txt, lessons.txt and pronunciations.txt
+  through: Int,           // lessons 1 to N have been taught
+  also: List<Int>,        // a later lesson that has been taught too
+  sight: List<cli.File>,  // words that the student knows by sight
+  explain: Bool,          // also show how each word's letters and sounds line up
 }
 
 Options is cli.Cli {
@@ -40,8 +40,8 @@ fn run(options: Options) -> Text {
   lexicon = read_course_file(course, "pronunciations.txt", Lexicon.parse)
 
   var student = Student { taught: readable.taught(sequence, options.through, options.also) }
-  if options.sight is some(file) {
-    student.sight_words = readable.parse_sight_words(io.read_text(file.path()), lexicon)
+  for file in options.sight {
+    student.sight_words.add_all(readable.parse_sight_words(io.read_text(file.path()), lexicon))
   }
 
   passage = Passage.new(read_passage(options.passage?.path()), patterns, lexicon)
