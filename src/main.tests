@@ -244,3 +244,62 @@ test "each sight file adds its words to those of the others" (files: SightFiles)
     }
   })
 }
+
+test "a word that lesson 1 unlocks has only that lesson's obstacles" with scenarios {
+  with_larger_sample(() => {
+    text = explained("dam", through: 0)
+    expect obstacle_lines(text) == [
+      "d (lesson 1) blocks 1 word",
+      "short-a (lesson 1) blocks 1 word",
+      "m (lesson 1) blocks 1 word",
+    ]
+    expect text.lines().last() == "dam  needs d short-a m  d=D  a=AE  m=M"
+  })
+}
+
+test "obstacles follow the lessons' order, even if a later one is the best next" with scenarios {
+  with_larger_sample(() => {
+    text = explained("old", through: 1)
+    expect obstacle_lines(text) == ["open-o (lesson 8) blocks 1 word", "l (lesson 2) blocks 1 word"]
+    expect text.contains("Best next: lesson 12 ")
+  })
+}
+
+test "the sample story's report is the one in the README" with scenarios {
+  with_larger_sample(() => {
+    outcome = run_command("--course course --sight sight.txt --through 5 story.txt")
+    expect outcome.stdout == """
+      Band: frustration (too hard for now)
+      Readable: 31 of 44 words (70%)
+        23  decodable
+         8  known by sight
+        11  not taught yet
+         1  irregular
+         1  unknown
+
+      Best next: lesson 7 (Magic e) unlocks 7 words, to reach 86%
+        jake, cake, came, ate
+
+      Obstacle: long-a (lesson 7) blocks 8 words
+        jake×2, baked, cake×3, came, ate
+      Obstacle: -ed (lesson 6) blocks 3 words
+        baked, jumped, hopped
+      Obstacle: drop-e (lesson 9) blocks 1 word
+        baked
+      Obstacle: doubling (lesson 9) blocks 1 word
+        hopped
+      Obstacle: quiet-b (lesson 12) blocks 1 word
+        crumbs
+
+      Irregular, since no patterns fit
+        said
+
+      Unknown, since the pronunciation list lacks them
+        giles
+
+      Check these, since each has another pronunciation that isn't decodable
+        wind
+
+      """
+  })
+}
