@@ -102,6 +102,12 @@ pub fn assess(passage: Passage, student: Student, sequence: [Lesson]) -> Assessm
     == result.findings.sum(finding => if finding.verdict.is_readable() { finding.count } else { 0 })
   claim result.findings.size == passage.entries.size
     and every at, entry in passage.entries { result.findings[at].is_about(entry, student) }
+  claim every at, entry in passage.entries {
+    if result.findings[at].verdict is :blocked(_, needs) {
+      entry.word.waits_for(needs, student.taught, sequence)
+    }
+  }
+
   claim are_obstacles_of(result.obstacles, result.findings, sequence)
   claim is_best(result.suggestion, passage, student, sequence)
   claim result.band == Band.of(result.readable_count, result.word_count)

@@ -6,6 +6,7 @@ import ./chart {
   teaching_keeps_paths,
 }
 import ./endings { Breakdown, breakdowns }
+import ./lessons { Lesson, any_teaches }
 import ./lexicon { Lexicon }
 import ./patterns { Patterns }
 import ./reading { Reading }
@@ -261,6 +262,22 @@ pub spec fn Word.needs_each_of(self, needs: Set<Text>, taught: Set<Text>) -> Boo
     if @is_decodable(fewer) and every name in fewer { taught.has(name) or needs.has(name) } {
       fewer.has_all(needs)
     }
+  }
+}
+
+// If the lessons are taught in order, the word isn't decodable until they've covered `needs`.
+pub spec fn Word.waits_for(self, needs: Set<Text>, taught: Set<Text>, sequence: [Lesson]) -> Bool {
+  opaque
+  every count in 0..=sequence.size {
+    if @is_unlocked_by(sequence[..count], taught) {
+      every name in needs { any_teaches(sequence[..count], name) }
+    }
+  }
+}
+
+spec fn Word.is_unlocked_by(self, sequence: [Lesson], taught: Set<Text>) -> Bool {
+  any known: Set<Text> {
+    @is_decodable(known) and every name in known { taught.has(name) or any_teaches(sequence, name) }
   }
 }
 

@@ -9,6 +9,10 @@ pub data Lesson { number: Int, title: Text, teaches: Set<Text> }
 
 pub data NoSuchLesson { number: Int, lesson_count: Int }
 
+pub spec fn any_teaches(sequence: [Lesson], name: Str) -> Bool {
+  any lesson in sequence { lesson.teaches.has(name) }
+}
+
 // Reads lines such as "Magic e: long-a long-i", in teaching order.
 pub fn parse(file: Str, patterns: Patterns) -> List<Lesson> {
   // `taught` goes by these numbers, so a wrong one would credit the student with a later lesson.

@@ -138,3 +138,14 @@ test "a word stays blocked until the last of its printed obstacles is taught" (s
     }
   }
 }
+
+test "a word's printed obstacles end at the very lesson that unlocks it" (seed: u64) {
+  case = Case.new(seed)
+  for word, names in printed_obstacles(report.of_passage(case.assessed())) {
+    var taught = copy case.taught
+    for lesson in case.course.lessons {
+      taught += lesson
+      expect names.all(name => taught.has(name)) == case.course.attempts(word, taught).has(true)
+    }
+  }
+}
