@@ -7,7 +7,6 @@
 - **Does "the most words" count repeats?** Yes. Every count is of running words, which is what the student meets on the page.
 - **Which symbols does a student have to read?** & @ % ‰ ° §, currency signs and mathematical signs count as letters, so "&" and "$5" are words, and are unknown unless they're listed. Emoji and # * / < > | ~ are passed over.
 - **Is a listed joined word found inside a longer one?** It isn't. All the parts that single marks join are looked up together, so an unlisted "big-T-shirt" is big, t and shirt, even if "t-shirt" is listed.
-- **Should a word's obstacles be the ones that are taught soonest?** They come from one reading, which is chosen for needing little that's untaught, with no regard to the lessons. So "dam" may be listed under am, from a late lesson or none, though a and m would unlock it too. The best next lesson considers every reading.
 - **Should a pattern apply anywhere in a word?** It does. So in the sample course "for" is decodable as f, short o and r, long before Bossy r. Stopping that would take patterns that say what may stand beside them.
 
 ## Rules that must always hold
@@ -19,6 +18,7 @@
 6. If I teach the obstacles that are listed for a word, my student can read it, and none of them can be skipped.
 7. Knowing a joined word by sight never makes any other word readable.
 8. Giving one more sight file never lowers the count of readable words.
+9. Teaching my lessons in order, I finish a word's listed obstacles at the very lesson that first makes it decodable. An obstacle is in no lesson only if all my lessons together leave the word undecodable.
 
 ## Other rules
 - Case is ignored, and curly apostrophes and stand-ins such as ´ count as straight ones. A numeral is a word, so it's unknown unless it's listed, and a comma or a colon parts two, as in 1,000.
@@ -31,6 +31,7 @@
 - A consonant is doubled, or an e dropped, only before an ending that begins with a, e, i, o, u or y. The consonants are the other letters from a to z. Any final y may become i, before any ending.
 - A pattern that's named `doubling`, `drop-e` or `y-to-i` is refused.
 - A sight word that can be sounded out is counted as decodable. Knowing "want" by sight doesn't make "wants" readable.
+- A name counts at the first lesson that has it, and a name in no lesson comes after every lesson. Among readings that open equally soon, any may give the obstacles.
 - A word is listed under each of its obstacles, so their counts overlap.
 - Each lesson is tried by itself on top of what's been taught, without the lessons before it. The earliest wins a tie.
 - A course's file can't be a link to one outside its folder.

@@ -42,6 +42,8 @@ Check these, since each has another pronunciation that isn't decodable
 
 `--also 7` adds a lesson that was taught out of order. `--explain` shows each word's alignment, such as `b=B  a_e=EY  k=K  (drop-e)  -ed=T` for "baked". With no file, the passage is read from standard input.
 
+A blocked word's obstacles and alignment come from a reading that the lessons open soonest, when they're taught in order. The best next lesson is tried by itself, so it may be a later one.
+
 | Band | Running words that are decodable or known by sight |
 |-|-|
 | ready | all |
@@ -95,7 +97,7 @@ fn main() {
 }
 ```
 
-A `Passage` can be assessed for any number of students. For one word, use `Word.new` and `judge`. Unlike a passage, that word has to be in lower case already.
+A `Passage` can be assessed for any number of students. For one word, use `Word.new` and `judge`. Unlike a passage, that word has to be in lower case already, and its obstacles are chosen without regard to the lessons.
 
 ## What's proved, and what's tested
 These are proved of the library's verdicts and assessments, for every course, student and text. src/proved.stet has the rules that span several calls, and src/proofs/ has the lemmas.
@@ -107,11 +109,12 @@ These are proved of the library's verdicts and assessments, for every course, st
 - The named lesson unlocks as many words as it says, and no lesson unlocks more, by any reading. If none is named, none unlocks any.
 - Each word that was found in the text is counted once, and the band follows its cutoffs with no rounding.
 - Teaching the obstacles that a blocked word is listed under makes it readable, and teaching just some of them doesn't make it decodable. Each is untaught, and is used by the reading that's given for the word. An obstacle's count and first lesson are right, and the largest count comes first.
+- As the lessons are taught in order, a blocked word becomes readable at the very lesson that finishes its obstacles. So an obstacle is in no lesson only if all the lessons together leave the word blocked.
 
 The proofs begin once the files are parsed and the text is split into words, and they end at the `Assessment`. These are only tested:
 - Reading the files, looking a word up in the list, finding and normalizing the passage's words, telling a word's letters from its marks, as in "yo-yo", and choosing the spellings to try for a base.
 - That a joined sight word never counts for its parts.
-- Which of a blocked word's readings is chosen. Another may have fewer obstacles, or ones that are taught sooner.
+- Which reading is chosen among those that open equally soon. Another may have fewer obstacles.
 - Breaking ties, listing the words that a lesson unlocks, and flagging second pronunciations.
 - The printed report and the command, including a book of 400,000 words against a list of 140,000.
 

@@ -1,7 +1,7 @@
 // Judges a whole passage for one student.
 import ./band { Band }
-import ./decoding { Student, Verdict }
-import ./lessons { Lesson }
+import ./decoding { Student, Verdict, stages_stand_for_lessons }
+import ./lessons { Lesson, are_growing, are_stages_of }
 import ./lexicon { Lexicon }
 import ./next_lesson { Suggestion, is_best, suggest }
 import ./passage { Entry, Passage, readable_total, teaching_never_lowers_the_count }
@@ -117,7 +117,8 @@ pub fn assess(passage: Passage, student: Student, sequence: [Lesson]) -> Assessm
     }
   }
 
-  findings = passage.entries.map(entry => Finding.of(entry, student))
+  stages = lessons.stages(sequence, student.taught)
+  findings = passage.entries.map(entry => Finding.of(entry, student, stages))
   readable_count = passage.readable_count(student)
   Assessment {
     word_count: passage.word_count,
@@ -145,17 +146,29 @@ pub proof fn teaching_never_hurts(
   teaching_never_lowers_the_count(passage, before, after)
 }
 
-fn Finding.of(entry: Entry, student: Student) -> Finding {
+fn Finding.of(entry: Entry, student: Student, stages: [Set<Text>]) -> Finding {
   claim result.is_about(entry, student)
     and result.verdict.is_readable() == entry.word.is_readable(student)
   claim every patterns: Patterns, lexicon: Lexicon {
     if entry.word.is_from(patterns, lexicon) { result.is_honest(student, patterns, lexicon) }
   }
 
+  claim every sequence: List<Lesson> {
+    if result.verdict is :blocked(_, needs)
+        and are_stages_of(stages, sequence, student.taught)
+        and are_growing(stages) {
+      entry.word.waits_for(needs, student.taught, sequence)
+    }
+  } by {
+    if result.verdict is :blocked(_, needs) {
+      stages_stand_for_lessons(entry.word, needs, student.taught, stages, sequence)
+    }
+  }
+
   Finding {
     spelling: entry.word.spelling,
     count: entry.count,
-    verdict: entry.word.judge(student),
+    verdict: entry.word.judge(student, stages),
     is_ambiguous: entry.word.is_ambiguous(student),
   }
 }

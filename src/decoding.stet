@@ -6,7 +6,7 @@ import ./chart {
   teaching_keeps_paths,
 }
 import ./endings { Breakdown, breakdowns }
-import ./lessons { Lesson, any_teaches }
+import ./lessons { Lesson, any_teaches, are_growing, are_stages_of }
 import ./lexicon { Lexicon }
 import ./patterns { Patterns }
 import ./reading { Reading }
@@ -105,7 +105,9 @@ pub fn Word.new(spelling: Str, patterns: Patterns, lexicon: Lexicon) -> Word {
   Word { spelling, pronunciations, routes }
 }
 
-pub fn Word.judge(self, student: Student) -> Verdict {
+// `stages` has what the student will have been taught as the lessons go by. A blocked word is given
+// a reading that opens at the earliest of them.
+pub fn Word.judge(self, student: Student, stages: [Set<Text>] = []) -> Verdict {
   claim (result is :unknown) == @pronunciations.is_empty()
   claim result.is_readable() == @is_readable(student)
   claim if result is :sight { student.sight_words.has(@spelling) }
@@ -144,6 +146,13 @@ pub fn Word.judge(self, student: Student) -> Verdict {
   // Nor can any other reading, unless it needs something else instead.
   claim if result is :blocked(_, needs) { @needs_each_of(needs, student.taught) }
 
+  // And the lessons open no other reading sooner.
+  claim if result is :blocked(_, needs) and are_growing(stages) {
+    every stage in stages {
+      if @is_decodable(stage) { stage.has_all(needs) }
+    }
+  }
+
   if @pronunciations.is_empty() { return :unknown }
 
   readings = @readings(student.taught)
@@ -154,8 +163,42 @@ pub fn Word.judge(self, student: Student) -> Verdict {
   if student.sight_words.has(@spelling) { return :sight }
 
   nearest = readings.min_by(reading => reading.untaught(student.taught).size) else return :irregular
-  (leanest, needs) = @leanest_reading(nearest, student.taught)
+  soonest = @soonest_reading(nearest, stages)
+  (leanest, needs) = @leanest_reading(soonest, student.taught)
   :blocked(leanest, needs)
+}
+
+// Returns a reading that opens at the earliest stage. `preferred` wins a tie, as it does if no
+// stage opens any.
+fn Word.soonest_reading(self, preferred: Reading, stages: [Set<Text>]) -> Reading {
+  proved require @is_opened_by(preferred)
+  claim @is_opened_by(result)
+  claim if are_growing(stages) {
+    every stage in stages {
+      if @is_decodable(stage) { result.is_taught(stage) }
+    }
+  }
+
+  first = stages.partition_point(stage => not @can_be_decoded(stage))
+  prove every at in 0..first {
+    if are_growing(stages) { not @is_decodable(stages[at]) }
+  } by {
+    teaching_keeps_a_word_decodable(self, stages[at], stages[first - 1])
+  }
+
+  taught = stages.get(first) else return preferred
+  if preferred.untaught(taught).is_empty() { preferred } else { @taught_reading(taught) }
+}
+
+fn Word.taught_reading(self, taught: Set<Text>) -> Reading {
+  proved require @is_decodable(taught)
+  claim result.is_taught(taught) and @is_opened_by(result)
+  claim every patterns: Patterns, lexicon: Lexicon {
+    if @is_from(patterns, lexicon) { result.accounts_for(@spelling, patterns, lexicon) }
+  }
+
+  @readings(taught).first_where(each => each.untaught(taught).is_empty())
+    else panic("a decodable word has a taught reading")
 }
 
 // Returns a reading that does without whatever this one can spare, and what it needs. If stops is
@@ -163,15 +206,17 @@ pub fn Word.judge(self, student: Student) -> Verdict {
 fn Word.leanest_reading(self, reading: Reading, taught: Set<Text>) -> (Reading, Set<Text>) {
   proved require @is_opened_by(reading)
   claim result.1 == result.0.untaught(taught)
+  claim every more: Set<Text> {
+    if reading.is_taught(more) { more.has_all(result.1) }
+  }
+
   claim @is_opened_by(result.0) and @needs_each_of(result.1, taught)
   claim every patterns: Patterns, lexicon: Lexicon {
     if @is_from(patterns, lexicon) { result.0.accounts_for(@spelling, patterns, lexicon) }
   }
 
   enough = @without_spares(reading, taught)
-  leanest = @readings(enough).first_where(each => each.untaught(enough).is_empty())
-    else panic("a decodable word has a taught reading")
-  prove leanest.is_taught(enough)
+  leanest = @taught_reading(enough)
   needs = leanest.untaught(taught)
   prove enough.has_all(needs) and not needs.has_any(taught)
   prove every name in needs { @depends_on(name, enough) }
@@ -184,6 +229,11 @@ fn Word.without_spares(self, reading: Reading, taught: Set<Text>) -> Set<Text> {
   proved require @is_opened_by(reading)
   claim @is_decodable(result) and result.has_all(taught)
   claim every name in result { taught.has(name) or @depends_on(name, result) }
+  claim every more: Set<Text> {
+    if reading.is_taught(more) {
+      every name in result { taught.has(name) or more.has(name) }
+    }
+  }
 
   needs = reading.untaught(taught)
   var enough = taught.union(needs)
@@ -339,4 +389,11 @@ fn Route.reading(self, taught: Set<Text>) -> Reading? {
 
 pub spec fn Student.knows_all_of(self, other: Student) -> Bool {
   @taught.has_all(other.taught) and @sight_words.has_all(other.sight_words)
+}
+
+// This is the earlier student, once these lessons and nothing else have been taught.
+pub spec fn Student.is_after(self, sequence: [Lesson], earlier: Student) -> Bool {
+  identical(@sight_words, earlier.sight_words) and every name: Text {
+    @taught.has(name) == (earlier.taught.has(name) or any_teaches(sequence, name))
+  }
 }

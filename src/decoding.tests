@@ -113,3 +113,23 @@ test "a blend isn't an obstacle if the word's other obstacles make up for it" {
   expect stops.judge(Student { taught: names("t short-o p") }) is :blocked(_, needs)
     and needs == names("s")
 }
+
+// Hop is h-o-p, or else h-op, which needs less.
+fn needs_of_hop(lesson_file: Str) -> Text {
+  patterns = Patterns.parse("{pattern_file}\nop op AA P")
+  hop = Word.new("hop", patterns, Lexicon.parse(word_file))
+  stages = lessons.stages(lessons.parse(lesson_file, patterns), names("h"))
+  found = hop.judge(Student { taught: names("h") }, stages)
+  :blocked(_, needs) = found else panic("only h has been taught")
+  needs.keys().join(" ")
+}
+
+test "a name counts at its first lesson, and one in no lesson comes last" {
+  expect needs_of_hop("A: short-o\nB: p\nC: op\nD: p") == "short-o p"
+  expect needs_of_hop("A: short-o\nB: op\nC: p\nD: op") == "op"
+  expect needs_of_hop("A: p\nB:\nC: short-o") == "short-o p"
+}
+
+test "the reading that needs less is chosen if the lessons don't decide, or there are none" {
+  expect needs_of_hop(each("", "A: short-o", "A: short-o p op")) == "op"
+}

@@ -66,3 +66,31 @@ pub fn taught(sequence: [Lesson], through: Int, also: [Int] = []) -> Set<Text> {
 
   names
 }
+
+// Returns what a student has been taught now, and then after each lesson in turn.
+pub fn stages(sequence: [Lesson], now: Set<Text>) -> List<Set<Text>> {
+  claim are_stages_of(result, sequence, now) and are_growing(result)
+
+  var found: List<Set<Text>> = [now]
+  for at, lesson in sequence {
+    invariant are_stages_of(found, sequence[..at], now) and are_growing(found)
+
+    found.push(found[at].union(lesson.teaches))
+  }
+
+  found
+}
+
+pub spec fn are_stages_of(sets: [Set<Text>], sequence: [Lesson], now: Set<Text>) -> Bool {
+  sets.size == sequence.size + 1 and every count, names in sets {
+    every name: Text {
+      names.has(name) == (now.has(name) or any_teaches(sequence[..count], name))
+    }
+  }
+}
+
+pub spec fn are_growing(sets: [Set<Text>]) -> Bool {
+  every at, names in sets {
+    every earlier in 0..at { names.has_all(sets[earlier]) }
+  }
+}

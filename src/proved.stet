@@ -1,7 +1,9 @@
 // The rules that span several of the library's calls, from a text to its assessment. They're stated
 // of the text's running words and of `Student.can_read`, and not of the routes that the code kept.
 import ./assessment { assess }
-import ./decoding { Student, new_patterns_lose_no_word, routes_decide_readability }
+import ./decoding {
+  Student, new_patterns_lose_no_word, routes_decide_readability, unlocking_takes_every_need,
+}
 import ./lessons { Lesson }
 import ./lexicon { Lexicon }
 import ./passage { Passage }
@@ -130,5 +132,37 @@ pub proof fn teaching_the_listed_obstacles_is_enough(
         any word in obstacle.words { word.spelling == finding.spelling }
       }
     }
+  }
+}
+
+pub proof fn obstacles_end_at_the_lesson_that_unlocks_a_word(
+  passage: Passage,
+  student: Student,
+  later: Student,
+  sequence: [Lesson],
+  count: Size,
+  at: Size,
+  patterns: Patterns,
+  lexicon: Lexicon,
+) {
+  require passage.is_from(patterns, lexicon), at < passage.entries.size, count <= sequence.size
+  require later.is_after(sequence[..count], student)
+  claim if assess(passage, student, sequence) returns found
+      and found.findings[at].verdict is :blocked(_, needs) {
+    later.taught.has_all(needs) == later.can_read(found.findings[at].spelling, patterns, lexicon)
+  }
+
+  routes_decide_readability(passage.entries[at].word, later, patterns, lexicon)
+  if assess(passage, student, sequence) returns found
+      and found.findings[at].verdict is :blocked(_, needs) {
+    entry = passage.entries[at]
+    prove found.findings[at].is_about(entry, student)
+    prove found.findings[at].is_honest(student, patterns, lexicon)
+    routes_decide_readability(entry.word, student, patterns, lexicon)
+    prove not entry.word.is_readable(student)
+    prove entry.word.waits_for(needs, student.taught, sequence)
+    prove later.knows_all_of(student)
+    prove if later.taught.has_all(needs) { entry.word.is_readable(later) }
+    unlocking_takes_every_need(entry.word, needs, student, later, sequence, count)
   }
 }

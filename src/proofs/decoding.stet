@@ -77,6 +77,46 @@ proof fn teaching_keeps_a_word_decodable(word: Word, taught: Set<Text>, more: Se
   }
 }
 
+pub proof fn stages_stand_for_lessons(
+  word: Word,
+  needs: Set<Text>,
+  taught: Set<Text>,
+  stages: [Set<Text>],
+  sequence: [Lesson],
+) {
+  require are_stages_of(stages, sequence, taught), not needs.has_any(taught)
+  require every stage in stages {
+    if word.is_decodable(stage) { stage.has_all(needs) }
+  }
+
+  claim word.waits_for(needs, taught, sequence)
+
+  prove every count: Size, known: Set<Text> {
+    if count < stages.size and stages[count].has_all(known) and word.is_decodable(known) {
+      stages[count].has_all(needs)
+    }
+  } by {
+    teaching_keeps_a_word_decodable(word, known, stages[count])
+  }
+}
+
+pub proof fn unlocking_takes_every_need(
+  word: Word,
+  needs: Set<Text>,
+  student: Student,
+  later: Student,
+  sequence: [Lesson],
+  count: Size,
+) {
+  require word.waits_for(needs, student.taught, sequence), not word.is_readable(student)
+  require count <= sequence.size, later.is_after(sequence[..count], student)
+  claim if word.is_readable(later) { later.taught.has_all(needs) }
+
+  prove if word.is_decodable(later.taught) {
+    word.is_unlocked_by(sequence[..count], student.taught)
+  }
+}
+
 pub proof fn new_patterns_lose_no_word(
   spelling: Str,
   before: Student,
