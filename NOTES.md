@@ -1,13 +1,7 @@
 # Notes
 
 ## Open questions about the spec
-- **Is a sight word that's missing from the pronunciation list readable?** The spec says that missing words are unknown, with no exception, so it's unknown until it's added to the list.
-- **Should "cats" wait for the lesson on -s?** It doesn't. Endings are a second way to read a word, and a word that taught patterns spell out in full needs none. Otherwise "seed" (see + ed) would wait for -ed. So "named" is decodable with Magic e, before drop-e is taught.
-- **What if a word has two pronunciations, like "live"?** It's decodable if either is, since lists give weak forms of words like "and" and "can". The report names such words, for the tutor to check, and the band may still be ready.
-- **Does "the most words" count repeats?** Yes. Every count is of running words, which is what the student meets on the page.
-- **Which symbols does a student have to read?** & @ % ‰ ° §, currency signs and mathematical signs count as letters, so "&" and "$5" are words, and are unknown unless they're listed. Emoji and # * / < > | ~ are passed over.
 - **Is a listed joined word found inside a longer one?** It isn't. All the parts that single marks join are looked up together, so an unlisted "big-T-shirt" is big, t and shirt, even if "t-shirt" is listed.
-- **Should a pattern apply anywhere in a word?** It does. So in the sample course "for" is decodable as f, short o and r, long before Bossy r. Stopping that would take patterns that say what may stand beside them.
 
 ## Rules that must always hold
 1. A word is called decodable only when patterns that my student was taught account for every one of its letters and sounds.
@@ -21,6 +15,12 @@
 9. Teaching my lessons in order, I finish a word's listed obstacles at the very lesson that first makes it decodable. An obstacle is in no lesson only if all my lessons together leave the word undecodable.
 
 ## Other rules
+- A sight word that's missing from the pronunciation list is unknown until it's added.
+- A word that taught patterns spell out in full needs no ending's lesson. So "cats" doesn't wait for -s, and "named" is decodable with Magic e, before drop-e is taught.
+- A word with two pronunciations, like "live", is decodable if either is. The report names such words, for the tutor to check, and the band may still be ready.
+- Every count is of running words, so repeats count.
+- & @ % ‰ ° §, currency signs and mathematical signs count as letters, so "&" and "$5" are words, and are unknown unless they're listed. Emoji and # * / < > | ~ are passed over.
+- For now, a pattern applies anywhere in a word. So in the sample course "for" is decodable as f, short o and r, long before Bossy r.
 - Case is ignored, and curly apostrophes and stand-ins such as ´ count as straight ones. A numeral is a word, so it's unknown unless it's listed, and a comma or a colon parts two, as in 1,000.
 - A character that stands for a lost letter, such as U+FFFD or a PDF's private ligature, stays in its word, which is then unknown.
 - An apostrophe inside a word is a letter that some pattern has to account for, such as the ending -'s. One at either end needs no pattern, and nor does a hyphen or a period.
