@@ -72,11 +72,7 @@ pub fn stages(sequence: [Lesson], now: Set<Text>) -> List<Set<Text>> {
   claim are_stages_of(result, sequence, now) and are_growing(result)
 
   var found: List<Set<Text>> = [now]
-  for at, lesson in sequence {
-    invariant are_stages_of(found, sequence[..at], now) and are_growing(found)
-
-    found.push(found[at].union(lesson.teaches))
-  }
+  for at, lesson in sequence { found.push(found[at].union(lesson.teaches)) }
 
   found
 }

@@ -152,17 +152,11 @@ pub proof fn obstacles_end_at_the_lesson_that_unlocks_a_word(
     later.taught.has_all(needs) == later.can_read(found.findings[at].spelling, patterns, lexicon)
   }
 
-  routes_decide_readability(passage.entries[at].word, later, patterns, lexicon)
   if assess(passage, student, sequence) returns found
       and found.findings[at].verdict is :blocked(_, needs) {
     entry = passage.entries[at]
-    prove found.findings[at].is_about(entry, student)
-    prove found.findings[at].is_honest(student, patterns, lexicon)
     routes_decide_readability(entry.word, student, patterns, lexicon)
-    prove not entry.word.is_readable(student)
-    prove entry.word.waits_for(needs, student.taught, sequence)
     prove later.knows_all_of(student)
-    prove if later.taught.has_all(needs) { entry.word.is_readable(later) }
     unlocking_takes_every_need(entry.word, needs, student, later, sequence, count)
   }
 }

@@ -111,10 +111,6 @@ pub proof fn unlocking_takes_every_need(
   require word.waits_for(needs, student.taught, sequence), not word.is_readable(student)
   require count <= sequence.size, later.is_after(sequence[..count], student)
   claim if word.is_readable(later) { later.taught.has_all(needs) }
-
-  prove if word.is_decodable(later.taught) {
-    word.is_unlocked_by(sequence[..count], student.taught)
-  }
 }
 
 pub proof fn new_patterns_lose_no_word(
