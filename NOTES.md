@@ -1,10 +1,11 @@
 # Notes
 
 ## Open questions about the spec
-- **Is a listed joined word found inside a longer one?** It isn't. All the parts that single marks join are looked up together, so an unlisted "big-T-shirt" is big, t and shirt, even if "t-shirt" is listed.
+- **Is an apostrophe beside a hyphen at a word's end?** It's taken to be inside the joined word, where it needs a pattern too. So the o of "jack-o'-lantern" is before `'[end]`, and not before `[end]`.
+- **Which side of a hyphen does a dropped e go back on?** A base keeps the word's marks in the same places, as it does when it's looked up. So conditions see "rac-e" in a listed "rac-ing", and its c isn't before e.
 
 ## Rules that must always hold
-1. A word is called decodable only when patterns that my student was taught account for every one of its letters and sounds.
+1. A word is called decodable exactly when patterns that my student was taught account for every one of its letters and sounds, each standing where its conditions allow.
 2. A word that's missing from my pronunciation list is reported as unknown, and is never guessed at or counted as readable.
 3. Teaching another pattern never lowers the count of readable words, even if I've just added it to my patterns.
 4. The lesson that's named unlocks as many words as it says, and no other lesson unlocks more.
@@ -13,14 +14,23 @@
 7. Knowing a joined word by sight never makes any other word readable.
 8. Giving one more sight file never lowers the count of readable words.
 9. Teaching my lessons in order, I finish a word's listed obstacles at the very lesson that first makes it decodable. An obstacle is in no lesson only if all my lessons together leave the word undecodable.
+10. Adding a condition to a line never makes a word readable, and adding a line never makes one unreadable.
+11. A course with no conditions gets the answers that it got before there were any, about as fast.
+12. An ending comes off only if I've listed a word with the base's own letters and sounds.
 
 ## Other rules
 - A sight word that's missing from the pronunciation list is unknown until it's added.
-- A word that taught patterns spell out in full needs no ending's lesson. So "cats" doesn't wait for -s, and "named" is decodable with Magic e, before drop-e is taught.
+- A word that taught patterns spell out in full needs no ending's lesson. So "cats" doesn't wait for -s, and "named" is decodable with Magic e, before drop-e is taught, unless a condition keeps a_e to a word's end.
 - A word with two pronunciations, like "live", is decodable if either is. The report names such words, for the tutor to check, and the band may still be ready.
 - Every count is of running words, so repeats count.
 - & @ % ‰ ° §, currency signs and mathematical signs count as letters, so "&" and "$5" are words, and are unknown unless they're listed. Emoji and # * / < > | ~ are passed over.
-- For now, a pattern applies anywhere in a word. So in the sample course "for" is decodable as f, short o and r, long before Bossy r.
+- A listed joined word isn't found inside a longer one. So an unlisted "big-T-shirt" is big, t and shirt, even if "t-shirt" is listed.
+- The words of a condition, and those in brackets, are in lower case, as `silent` is. A line's conditions begin at the first `when` after its spelling, so a pattern may be named or spelled "when". Without that word, the rest of the line is sounds.
+- A choice can't be `when`, `not`, `before` or `after` in capitals either.
+- An accented letter is neither a `[vowel]` nor a `[consonant]`.
+- A pattern's own letters may still lie on both sides of a hyphen or a period. Only its conditions stop there.
+- Conditions ignore an apostrophe at a base's end, as they do at a word's.
+- A word is out of place only if none of its pronunciations has a reading whose conditions hold, taught or not, and it isn't known by sight. A split pattern and the one in its gap count as two patterns.
 - Case is ignored, and curly apostrophes and stand-ins such as ´ count as straight ones. A numeral is a word, so it's unknown unless it's listed, and a comma or a colon parts two, as in 1,000.
 - A character that stands for a lost letter, such as U+FFFD or a PDF's private ligature, stays in its word, which is then unknown.
 - An apostrophe inside a word is a letter that some pattern has to account for, such as the ending -'s. One at either end needs no pattern, and nor does a hyphen or a period.
