@@ -103,7 +103,7 @@ A `Passage` can be assessed for any number of students. For one word, use `Word.
 These are proved of the library's verdicts and assessments, for every course, student and text. src/proved.stet has the rules that span several calls, and src/proofs/ has the lemmas.
 - A word is decodable exactly when the tutor's taught patterns, endings and spelling changes give all of its letters, and all the sounds of one of its listed pronunciations. No reading is overlooked, however many endings or pronunciations the word has.
 - A word is irregular only if it has no reading, even with every pattern taught.
-- An ending is only added to a base that's listed, under one of the spellings that are tried for it. Doubling takes a final consonant and drop-e a final e, both before a vowel or y, and y-to-i takes a final y.
+- An ending is only added to a base that's listed. The listed word has the base's sounds and its own letters, apart from hyphens, periods and an opening apostrophe. Doubling takes a final consonant and drop-e a final e, both before a vowel or y, and y-to-i takes a final y.
 - A word, in the form that it was found in, is unknown exactly when the pronunciation list lacks it. The readable words are exactly the decodable ones and the student's listed sight words.
 - Teaching more patterns or sight words never lowers the count of readable words. Nor does adding patterns to the course, in any order, whether or not they're taught.
 - The named lesson unlocks as many words as it says, and no lesson unlocks more, by any reading. If none is named, none unlocks any.
@@ -112,7 +112,7 @@ These are proved of the library's verdicts and assessments, for every course, st
 - As the lessons are taught in order, a blocked word becomes readable at the very lesson that finishes its obstacles. So an obstacle is in no lesson only if all the lessons together leave the word blocked.
 
 The proofs begin once the files are parsed and the text is split into words, and they end at the `Assessment`. These are only tested:
-- Reading the files, looking a word up in the list, finding and normalizing the passage's words, telling a word's letters from its marks, as in "yo-yo", and choosing the spellings to try for a base.
+- Reading the files, looking a word up in the list, finding and normalizing the passage's words, telling a word's letters from its marks, as in "yo-yo", and choosing where a listed base may have marks.
 - That a joined sight word never counts for its parts.
 - Which reading is chosen among those that open equally soon. Another may have fewer obstacles.
 - Breaking ties, listing the words that a lesson unlocks, and flagging second pronunciations.

@@ -86,11 +86,13 @@ spec fn can_take(
     and can_take(longer, sounds + first.ending.sounds, suffixes[1..], word, lexicon)
 }
 
+// The listed word has to have the base's own letters, whichever spellings are tried for it.
 spec fn is_listed(letters: [u8], sounds: [Sound], word: Str, lexicon: Lexicon) -> Bool {
   opaque
   any base: Text {
     base.bytes == letters and any spelling in words.base_spellings(base, word) {
-      any listed in lexicon.pronunciations(spelling) { listed == sounds }
+      words.has_letters_of(spelling.bytes, letters)
+        and any listed in lexicon.pronunciations(spelling) { listed == sounds }
     }
   }
 }

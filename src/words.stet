@@ -57,20 +57,34 @@ pub fn letters(spelling: Str) -> Text {
   spelling.trim_chars("'").replace("-", "").replace(".", "")
 }
 
+// The spelling is the base, apart from hyphens, periods and an apostrophe that opens it. The marks
+// are written out, and not taken from `is_joiner`, so that a slip there can't change this too.
+pub spec fn has_letters_of(spelling: [u8], base: [u8]) -> Bool {
+  unjoined(spelling) == unjoined(base) or unjoined(spelling) == ['\''] + unjoined(base)
+}
+
+spec fn unjoined(spelling: [u8]) -> [u8] { spelling.filter(byte => byte != '-' and byte != '.') }
+
 // Returns the spellings under which a base of this word may be listed: its bare letters, or a
 // joined word's marks in the same places. So zig-zagged may come from zigzag or from zig-zag.
 pub fn base_spellings(base: Str, word: Str) -> List<Text> {
   claim never panics
+  claim result.has(base)
+  claim every spelling in result { has_letters_of(spelling.bytes, base.bytes) }
 
   var spellings: List<Text> = [base]
   if not is_joined(word) { return spellings }
 
   // The letters are taken from the base, since an ending may have changed the last one.
-  var marked = "", unwritten = base.char_list().reversed()
+  var marked = "", unwritten = base
   for c in word.chars {
+    invariant has_letters_of(marked.bytes + unwritten.bytes, base.bytes)
+    invariant if marked.is_empty() { unwritten == base }
+    invariant every spelling in spellings { has_letters_of(spelling.bytes, base.bytes) }
+
     if is_joiner(c) or (c == '\'' and marked.is_empty()) {
       marked.push_char(c)
-    } else if unwritten.pop() is some(letter) {
+    } else if unwritten.next_char() is some(letter) {
       marked.push_char(letter)
     }
 
