@@ -4,7 +4,7 @@ part proofs/endings
 import ./lexicon { Lexicon }
 import ./patterns { Ending }
 import ./sound { Sound }
-import ./words
+import ./words { is_vowel }
 
 // The ways that an ending changes its base's spelling, as in hopped, hoping and cried. A lesson
 // teaches one by its label, as it does a pattern.
@@ -252,11 +252,5 @@ fn base_of(stem: Str, ending: Ending, change: SpellingChange?) -> Text? {
 
 fn undoubled(stem: Str) -> Str? {
   [.., before, last] = stem.bytes else return none
-  if before == last and last is 'a'..='z' and not is_vowel(last) {
-    stem[..stem.size - 1]
-  } else {
-    none
-  }
+  if before == last and words.is_consonant(last) { stem[..stem.size - 1] } else { none }
 }
-
-fn is_vowel(letter: u8) -> Bool { letter is 'a' | 'e' | 'i' | 'o' | 'u' | 'y' }

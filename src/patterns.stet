@@ -3,7 +3,7 @@ import unicode
 import ./endings { SpellingChange }
 import ./sound { Sound }
 import ./source { Line }
-import ./words
+import ./words { is_letters }
 
 // Whatever shares a name is taught together, so a pattern can't have a spelling change's.
 pub type Name = Text where not SpellingChange.is_label(it)
@@ -75,5 +75,3 @@ fn Spelling.parse(text: Str) -> Spelling? {
   (before, some(after)) = text.cut('_') else return none
   if is_letters(before) and is_letters(after) { :split(before, after) } else { none }
 }
-
-fn is_letters(text: Str) -> Bool { not text.is_empty() and text.chars.all(words.is_word_char) }

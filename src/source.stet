@@ -9,6 +9,9 @@ pub type Problem =
   | reserved_name(Text)
   | bad_spelling(Text)
   | misplaced_silent
+  | incomplete_condition
+  | reserved_choice(Text)
+  | bad_choice(Text)
   | incomplete_word
   | incomplete_lesson
   | unknown_pattern(Text)
@@ -19,6 +22,10 @@ pub fn Problem.message(self) -> Text {
     :reserved_name(name) => "{name} is a built-in spelling change, so a pattern needs another name"
     :bad_spelling(spelling) => "{spelling} isn't a spelling such as sh, a_e or -ed"
     :misplaced_silent => "silent has to stand alone, and can't be an ending or a split pattern"
+    :incomplete_condition => "expected before, after, not before or not after, and then choices"
+    :reserved_choice(word) => "{word} can't be a choice, and conditions are parted by commas"
+    :bad_choice(choice) =>
+      "{choice} isn't a choice, as in: before e [vowel]r s[end], after [start][consonant]"
     :incomplete_word => "expected a word and its sounds, as in: cake K EY K"
     :incomplete_lesson => "expected a title, a colon and patterns, as in: Magic e: long-a long-i"
     :unknown_pattern(name) => "no pattern is named {name}"

@@ -57,6 +57,18 @@ pub fn letters(spelling: Str) -> Text {
   spelling.trim_chars("'").replace("-", "").replace(".", "")
 }
 
+// Returns how many bytes of a word's letters come before each hyphen or period.
+pub fn breaks(spelling: Str) -> List<Size> {
+  claim never panics
+
+  var found = List<Size>()
+  for at, byte in spelling.trim_chars("'").bytes {
+    if is_joiner(Char(byte)) { found.push(at - found.size) }
+  }
+
+  found
+}
+
 // The spelling is the base, apart from hyphens, periods and an apostrophe that opens it. The marks
 // are written out, and not taken from `is_joiner`, so that a slip there can't change this too.
 pub spec fn has_letters_of(spelling: [u8], base: [u8]) -> Bool {
@@ -152,6 +164,12 @@ fn listed_form(run: Str, lexicon: Lexicon) -> Text? {
 fn is_joiner(c: Char) -> Bool { c is '-' | '.' }
 
 fn is_mark(c: Char) -> Bool { c == '\'' or is_joiner(c) }
+
+pub fn is_vowel(letter: u8) -> Bool { letter is 'a' | 'e' | 'i' | 'o' | 'u' | 'y' }
+
+pub fn is_consonant(letter: u8) -> Bool { letter is 'a'..='z' and not is_vowel(letter) }
+
+pub fn is_letters(text: Str) -> Bool { not text.is_empty() and text.chars.all(is_word_char) }
 
 // Digits and symbols are included, since a student has to read a numeral or an & too.
 pub fn is_word_char(c: Char) -> Bool {
