@@ -4,6 +4,7 @@ pub module
 import ./src/assessment
 import ./src/band
 import ./src/chart
+import ./src/conditions
 import ./src/decoding
 import ./src/endings
 import ./src/explanation
@@ -18,11 +19,17 @@ import ./src/report
 import ./src/source
 import ./src/words
 
+pub type Context = conditions.Context
+
 // The tutor's course. `Patterns.parse` and `Lexicon.parse` read her files' text.
 pub type Patterns = patterns.Patterns
 pub type Pattern = patterns.Pattern
 pub type SplitPattern = patterns.SplitPattern
 pub type Ending = patterns.Ending
+pub type Condition = conditions.Condition
+pub type Side = conditions.Side
+pub type Choice = conditions.Choice
+pub type Slot = conditions.Slot
 pub type Name = patterns.Name
 pub type Lexicon = lexicon.Lexicon
 pub type Lesson = lessons.Lesson

@@ -15,9 +15,13 @@ const file = """
   long-a   a_e  EY
   """
 
+fn charted(patterns: Patterns, word: Str, sounds: [Sound]) -> Chart {
+  Chart.new(patterns, word, sounds, Context.of(word, word))
+}
+
 // Returns the names in the best alignment, and how many of them are untaught.
 fn aligned(letters: Str, sounds: Str, taught: Str) -> (Text, Int)? {
-  found = try Chart.new(Patterns.parse(file), letters, said(sounds)).align(names(taught))
+  found = try charted(Patterns.parse(file), letters, said(sounds)).align(names(taught))
   (found.pieces.flat_map(piece => piece.names()).join(" "), found.untaught_count)
 }
 
@@ -44,9 +48,30 @@ test "no letter or sound may be left over" {
   expect aligned("map", "M AE P S", "m short-a p s") is none
 }
 
+test "an alignment that's in place wins over one that has been taught" {
+  patterns = Patterns.parse("m m M\nb b silent when before [end]\nmb mb M")
+  chart = charted(patterns, "mbm", said("M M"))
+  expect chart.align(names("m b")) is some(found)
+    and (found.untaught_count, found.misplaced.size) == (1, 0)
+  expect chart.can_align(names("m mb")) and not chart.can_align(names("m b"))
+}
+
+// Returns the bytes at which the misplaced patterns of "mathem" begin.
+fn misplaced(outer: Str, inner: Str) -> List<Size>? {
+  patterns = Patterns.parse("m m M\nlong-a a_e EY when {outer}\nth th DH when {inner}")
+  charted(patterns, "mathem", said("M EY DH M")).align(Set())?.misplaced
+}
+
+test "a split pattern looks outward, and the one in its gap sees its real neighbors" {
+  expect misplaced("after [start]m, before m[end]", "after ma, before em") == []
+  expect misplaced(each("before th", "after th", "before e"), "before e") == [1]
+  expect misplaced("before m", each("before m", "after m")) == [2]
+  expect misplaced("before [end]", "after [start]") == [1, 2]
+}
+
 test "a word with billions of alignments is quick" {
   patterns = Patterns.parse("one a A\ntwo aa A\nquiet a silent")
-  chart = Chart.new(patterns, "a".repeat(60), said("A ".repeat(30)))
+  chart = charted(patterns, "a".repeat(60), said("A ".repeat(30)))
   expect chart.align(names("two"))?.untaught_count == 0
   expect chart.align(names("one"))?.untaught_count == 30
 }
@@ -100,7 +125,7 @@ test "aligning agrees with writing out every short word" {
   taught_names = names(taught.map(toy => toy.name).join(" "))
   for sounds in strings("ABE", 4) {
     for letters in strings("abe", 4) {
-      chart = Chart.new(patterns, letters, sounds.char_list().map(c => "{c}"))
+      chart = charted(patterns, letters, sounds.char_list().map(c => "{c}"))
       expect chart.align(taught_names)?.untaught_count == fewest.get((letters, sounds))
     }
   }

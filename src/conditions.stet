@@ -20,7 +20,7 @@ pub type Slot = exactly(u8) | vowel | consonant
 pub data Context { letters: Text, breaks: List<Size> }
 
 // Reads what follows a line's `when`, such as "after m, not before e [vowel][end]".
-pub fn parse(text: Str, line: Line) -> List<Frozen<Condition>> {
+pub fn parse_conditions(text: Str, line: Line) -> List<Frozen<Condition>> {
   var found = List<Frozen<Condition>>()
   for written in text.split(',') { found.push(Frozen.of(Condition.parse(written, line))) }
   found

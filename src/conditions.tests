@@ -1,6 +1,6 @@
 import ./source { BadLine }
 
-fn parsed(text: Str) -> List<Frozen<Condition>> { parse(text, Line { number: 7, text }) }
+fn parsed(text: Str) -> List<Frozen<Condition>> { parse_conditions(text, Line { number: 7, text }) }
 
 // The pattern's letters are the ones in parentheses, as in "crum(b)".
 fn holds(conditions: Str, place: Str) -> Bool {

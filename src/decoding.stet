@@ -5,6 +5,7 @@ import ./chart {
   Alignment, Chart, taught_alignment_is_a_taught_path, taught_path_is_a_taught_alignment,
   teaching_keeps_paths,
 }
+import ./conditions { Context }
 import ./endings { Breakdown, breakdowns }
 import ./lessons { Lesson, any_teaches, are_growing, are_stages_of }
 import ./lexicon { Lexicon }
@@ -85,6 +86,7 @@ spec fn Route.is_from(self, spelling: Str, patterns: Patterns, lexicon: Lexicon)
   opaque
   lexicon.lists(spelling, @sounds)
     and @breakdown.explains(spelling, @sounds, patterns.endings, lexicon)
+    and @chart.context == Context.of(@breakdown.base, spelling)
     and @chart.uses_only(patterns)
     and @chart.is_complete(patterns)
 }
@@ -97,7 +99,8 @@ pub fn Word.new(spelling: Str, patterns: Patterns, lexicon: Lexicon) -> Word {
   var routes = List<Route>()
   for sounds in pronunciations {
     for breakdown in breakdowns(spelling, sounds, patterns.endings, lexicon) {
-      chart = Chart.new(patterns, breakdown.base, breakdown.sounds)
+      context = Context.of(breakdown.base, spelling)
+      chart = Chart.new(patterns, breakdown.base, breakdown.sounds, context)
       routes.push(Route { sounds, breakdown, chart })
     }
   }
@@ -332,7 +335,7 @@ spec fn Word.is_unlocked_by(self, sequence: [Lesson], taught: Set<Text>) -> Bool
 }
 
 spec fn Word.has_route_for(self, alignment: Alignment) -> Bool {
-  any route in @routes { route.chart.has_path(alignment) }
+  any route in @routes { route.allows(alignment) }
 }
 
 // Returns the best reading by each route that has one.
@@ -356,6 +359,10 @@ fn Word.readings(self, taught: Set<Text>) -> List<Reading> {
   @routes.filter_map(route => route.reading(taught))
 }
 
+spec fn Route.allows(self, alignment: Alignment) -> Bool {
+  @chart.has_path(alignment) and alignment.misplaced_in(@chart.context).is_empty()
+}
+
 spec fn Route.is_open(self, taught: Set<Text>) -> Bool {
   @chart.has_taught_path(taught)
     and every suffix in @breakdown.suffixes { suffix.is_taught(taught) }
@@ -371,7 +378,7 @@ fn Route.can_be_taken(self, taught: Set<Text>) -> Bool {
 fn Route.reading(self, taught: Set<Text>) -> Reading? {
   claim @is_open(taught) == (result is some(reading) and reading.is_taught(taught))
   claim every alignment: Alignment {
-    if @chart.has_path(alignment) { result is not none }
+    if @allows(alignment) { result is not none }
   }
 
   claim every more: Set<Text> {
@@ -384,7 +391,9 @@ fn Route.reading(self, taught: Set<Text>) -> Reading? {
     }
   }
 
-  Reading { sounds: @sounds, breakdown: @breakdown, alignment: try @chart.align(taught) }
+  alignment = try @chart.align(taught)
+  if not alignment.misplaced.is_empty() { return none }
+  Reading { sounds: @sounds, breakdown: @breakdown, alignment }
 }
 
 pub spec fn Student.knows_all_of(self, other: Student) -> Bool {

@@ -133,3 +133,37 @@ test "a name counts at its first lesson, and one in no lesson comes last" {
 test "the reading that needs less is chosen if the lessons don't decide, or there are none" {
   expect needs_of_hop(each("", "A: short-o", "A: short-o p op")) == "op"
 }
+
+// Returns true if the word is decodable once this line is taught, beside those that it doesn't
+// replace. The other word is listed too.
+fn is_decoded_with(line: Str, spelling: Str, sounds: Str, other: Str = "") -> Bool {
+  others = pattern_file.lines().filter(each => each.cut(' ').0 != line.cut(' ').0)
+  patterns = Patterns.parse("{others.join("\n")}\n{line}")
+  taught = names("h p s short-o long-o -s -ed doubling drop-e")
+  lexicon = Lexicon.parse("{spelling} {sounds}\n{other}")
+  Word.new(spelling, patterns, lexicon).judge(Student { taught }) is :decodable(_)
+}
+
+test "conditions see a base alone, and a word with no ending whole" {
+  line = "p p P when before [end]"
+  expect is_decoded_with(line, "hops", "HH AA P S", other: "hop HH AA P")
+  expect is_decoded_with(line, "hopped", "HH AA P T", other: "hop HH AA P")
+  expect not is_decoded_with(line, "hops", "HH AA P S")
+  expect is_decoded_with("p p P when before s", "hops", "HH AA P S", other: "hop HH AA P")
+  expect is_decoded_with("p p P when before e[end]", "hoped", "HH OW P T", other: "hope HH OW P")
+}
+
+test "a joined word's base has the word's breaks, however it's listed" {
+  base = each("hop-hop HH AA P HH AA P", "hophop HH AA P HH AA P")
+  sounds = "HH AA P HH AA P T"
+  expect is_decoded_with("h h HH when after [start]", "hop-hopped", sounds, other: base)
+  expect not is_decoded_with("h h HH when after [start]", "hophopped", sounds, other: base)
+  expect not is_decoded_with("p p P when before h e", "hop-hopped", sounds, other: base)
+}
+
+test "a word is ambiguous if a condition rules out one of its pronunciations" {
+  patterns = Patterns.parse("l l L\nv v V\nve ve V\ni i IH when before t\nlong-i i_e AY")
+  live = Word.new("live", patterns, Lexicon.parse(word_file))
+  expect live.is_ambiguous(Student { taught: names("l v ve i long-i") })
+  expect not live.is_ambiguous(Student { taught: names("l v ve i") })
+}

@@ -1,5 +1,6 @@
 // The tutor's letter-to-sound patterns, whether or not they've been taught yet.
 import unicode
+import ./conditions { Condition, parse_conditions }
 import ./endings { SpellingChange }
 import ./sound { Sound }
 import ./source { Line }
@@ -9,10 +10,21 @@ import ./words { is_letters }
 pub type Name = Text where not SpellingChange.is_label(it)
 
 // Letters that stand together, such as the sh in ship.
-pub data Pattern { name: Name, letters: Text, sounds: List<Sound> } where letters.size > 0
+pub data Pattern {
+  name: Name,
+  letters: Text,
+  sounds: List<Sound>,
+  conditions: List<Frozen<Condition>> = [],
+} where letters.size > 0
 
 // Letters that stand on both sides of another pattern, such as the a and e in cake.
-pub data SplitPattern { name: Name, before: Text, after: Text, sounds: List<Sound> }
+pub data SplitPattern {
+  name: Name,
+  before: Text,
+  after: Text,
+  sounds: List<Sound>,
+  conditions: List<Frozen<Condition>> = [],
+}
 
 // Letters that are added to a whole word, such as the ed in jumped.
 pub data Ending { name: Name, letters: Text, sounds: List<Sound> }
@@ -24,7 +36,8 @@ pub data Patterns {
   endings: List<Ending> = [],
 }
 
-// Reads lines such as "sh sh SH", "long-a a_e EY", "-ed -ed IH D" and "final-e e silent".
+// Reads lines such as "sh sh SH", "long-a a_e EY", "-ed -ed IH D" and "quiet-b b silent when after
+// m".
 pub fn Patterns.parse(file: Str) -> Patterns fails source.BadLine {
   var patterns = Patterns {}
   for line in source.lines(file) { patterns.add_line(line) }
@@ -47,7 +60,7 @@ fn Patterns.add_line(edit self, line: Line) {
   // A line never replaces an earlier one, even if they share a name or a spelling.
   claim @has_all_of(old self)
 
-  fields = unicode.words(line.text)
+  (fields, clause) = cut_at_when(unicode.words(line.text))
   [label, written, _, ..] = fields else fail line.error(:incomplete_pattern)
   name = Name.of(label) else fail line.error(:reserved_name(label))
   spelling = Spelling.parse(words.normalize(written)) else fail line.error(:bad_spelling(written))
@@ -59,11 +72,32 @@ fn Patterns.add_line(edit self, line: Line) {
   }
 
   sounds: List<Sound> = if is_silent { [] } else { symbols.map(sound.parse) }
+  if clause is not none and spelling is :ending(_) { fail line.error(:ending_with_conditions) }
+  conditions: List<Frozen<Condition>> = if clause is some(text) {
+    parse_conditions(text, line)
+  } else {
+    []
+  }
+
   match spelling {
-    :plain(letters) => @plain.push_unique(Pattern { name, letters, sounds })
-    :split(before, after) => @split.push_unique(SplitPattern { name, before, after, sounds })
+    :plain(letters) => @plain.push_unique(Pattern { name, letters, sounds, conditions })
+    :split(before, after) =>
+      @split.push_unique(SplitPattern { name, before, after, sounds, conditions })
     :ending(letters) => @endings.push_unique(Ending { name, letters, sounds })
   }
+}
+
+// Returns the fields before a line's `when`, and the text after it. The name and the spelling are
+// passed over, since either may be that word.
+fn cut_at_when(fields: [Str]) -> ([Str], Text?) {
+  for at in 2..fields.size {
+    // With a comma stuck to it, it still mustn't pass for a sound.
+    if fields[at].cut(',').0 == "when" {
+      return (fields[..at], fields[at..].join(" ").trim_prefix("when"))
+    }
+  }
+
+  (fields, none)
 }
 
 type Spelling = plain(Text) | split(Text, Text) | ending(Text)

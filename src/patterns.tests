@@ -41,3 +41,36 @@ test "a pattern can't take a spelling change's name, since teaching it would tea
     problem: :reserved_name("doubling"),
   }
 }
+
+test "a line's conditions come after its sounds" {
+  found = Patterns.parse("b b silent when after m, before [end]\nu u_e Y UW1\twhen not after r l")
+  expect found.plain[0].sounds.is_empty() and found.plain[0].conditions.size == 2
+  expect found.split[0].sounds == ["Y", "UW"] and found.split[0].conditions[0].choices.size == 2
+}
+
+test "lines that differ only in their conditions are all kept" {
+  expect Patterns.parse("o o OW when before l\no o OW\no o OW when before st").plain.size == 3
+}
+
+test "a pattern may be named or spelled when" {
+  expect Patterns.parse("when when W EH N").plain
+    == [Pattern { name: "when", letters: "when", sounds: ["W", "EH", "N"] }]
+}
+
+test "conditions need a sound before them, and a pattern that isn't an ending" {
+  expect Patterns.parse("g g when before e") fails BadLine {
+    number: 1,
+    problem: :incomplete_pattern,
+  }
+
+  expect Patterns.parse(each("-ed -ed T when after k", "-ed -ed T when")) fails BadLine {
+    number: 1,
+    problem: :ending_with_conditions,
+  }
+}
+
+test "a when that no condition follows isn't taken for a sound" {
+  expect Patterns.parse(
+    each("g g JH when", "g g JH when, before e", "g g JH when,before e")
+  ) fails BadLine { number: 1, problem: :incomplete_condition }
+}

@@ -1,4 +1,5 @@
 // A stretch of a word's letters, paired with the sounds that they make.
+import ./conditions { Context, all_hold }
 import ./patterns { Pattern, Patterns, SplitPattern }
 import ./sound { Sound }
 
@@ -35,6 +36,37 @@ pub spec fn Piece.is_taught(self, taught: Set<Text>) -> Bool {
 
 pub spec fn begins(piece: Piece, letters: [u8], sounds: [Sound]) -> Bool {
   letters_of(piece).is_prefix_of(letters) and sounds_of(piece).is_prefix_of(sounds)
+}
+
+// Where each pattern whose conditions don't hold begins, if the piece begins at this byte. A split
+// pattern looks outward from the whole piece, and the one in its gap from its own letters.
+pub spec fn misplaced_in(piece: Piece, context: Context, at: Int) -> [Int] {
+  end = at + letters_of(piece).size
+  match piece {
+    :whole(pattern) => if context.allows(pattern.conditions, at, end) { [] } else { [at] }
+    :split(outer, inner) => {
+      gap = at + outer.before.size
+      (if context.allows(outer.conditions, at, end) { [] } else { [at] })
+        + if context.allows(inner.conditions, gap, end - outer.after.size) { [] } else { [gap] }
+    }
+  }
+}
+
+pub fn Piece.misplaced(self, context: Context, at: Size) -> List<Size> {
+  claim result == misplaced_in(self, context, at)
+
+  var found = List<Size>()
+  end = at + @byte_count()
+  match self {
+    :whole(pattern) => if not all_hold(pattern.conditions, context, at, end) { found.push(at) }
+    :split(outer, inner) => {
+      gap = at + outer.before.size
+      if not all_hold(outer.conditions, context, at, end) { found.push(at) }
+      if not all_hold(inner.conditions, context, gap, gap + inner.letters.size) { found.push(gap) }
+    }
+  }
+
+  found
 }
 
 // Returns the names of the patterns that a student needs for this piece.

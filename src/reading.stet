@@ -1,5 +1,6 @@
 // One full account of a word: its base aligned piece by piece, and then its endings.
 import ./chart { Alignment }
+import ./conditions { Context }
 import ./endings { Breakdown }
 import ./lexicon { Lexicon }
 import ./patterns { Patterns }
@@ -9,13 +10,14 @@ import ./sound { Sound }
 pub data Reading { sounds: List<Sound>, breakdown: Breakdown, alignment: Alignment }
 
 // The reading is made of the tutor's patterns, and has every letter of the word and every sound of
-// one of its listed pronunciations, in order, with nothing added.
+// one of its listed pronunciations, in order, with nothing added. Each pattern's conditions hold.
 pub spec fn Reading.accounts_for(self, word: Str, patterns: Patterns, lexicon: Lexicon) -> Bool {
   opaque
   lexicon.lists(word, @sounds)
     and @breakdown.explains(word, @sounds, patterns.endings, lexicon)
     and @alignment.accounts_for(@breakdown.base.bytes, @breakdown.sounds)
     and @alignment.uses_only(patterns)
+    and @alignment.misplaced_in(Context.of(@breakdown.base, word)).is_empty()
 }
 
 pub spec fn Reading.is_taught(self, taught: Set<Text>) -> Bool {

@@ -9,6 +9,7 @@ pub type Problem =
   | reserved_name(Text)
   | bad_spelling(Text)
   | misplaced_silent
+  | ending_with_conditions
   | incomplete_condition
   | reserved_choice(Text)
   | bad_choice(Text)
@@ -22,6 +23,7 @@ pub fn Problem.message(self) -> Text {
     :reserved_name(name) => "{name} is a built-in spelling change, so a pattern needs another name"
     :bad_spelling(spelling) => "{spelling} isn't a spelling such as sh, a_e or -ed"
     :misplaced_silent => "silent has to stand alone, and can't be an ending or a split pattern"
+    :ending_with_conditions => "an ending can't have conditions"
     :incomplete_condition => "expected before, after, not before or not after, and then choices"
     :reserved_choice(word) => "{word} can't be a choice, and conditions are parted by commas"
     :bad_choice(choice) =>
