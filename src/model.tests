@@ -3,7 +3,7 @@
 import random
 
 // One line of patterns.txt.
-pub data Rule { name: Text, spelling: Text, sounds: Text }
+pub data Rule { name: Text, spelling: Text, sounds: Text, conditions: List<Text> = [] }
 
 pub data Listing { spelling: Text, sounds: Text }
 
@@ -86,8 +86,39 @@ fn Course.list(edit self, word: Listing, edit rng: random.Rng) {
   @listings.push_unique(Listing { ..word, spelling })
 }
 
-pub fn Course.pattern_file(self) -> Text {
-  @rules.map(rule => "{rule.name} {rule.spelling} {written(rule.sounds)}").join("\n")
+// Gives one line another condition, or sometimes a copy of it, which is then an alternative.
+pub fn Course.add_condition(edit self, edit rng: random.Rng, may_copy: Bool) {
+  at = rng.below(@rules.size)
+  if @rules[at].spelling.starts_with("-") { return }
+  if may_copy and rng.below(4) == 0 {
+    @rules.push(Rule { ..@rules[at], conditions: [drawn_condition(edit rng)] })
+  } else {
+    @rules[at].conditions.push(drawn_condition(edit rng))
+  }
+}
+
+fn drawn_condition(edit rng: random.Rng) -> Text {
+  side = ["before", "after"][rng.below(2)]
+  parts = ["a", "b", "e", "i", "s", "y", "[vowel]", "[vowel]", "[consonant]", "[consonant]"]
+  var condition = if rng.below(2) == 0 { "not {side}" } else { "{side}" }
+  for _ in 0..=rng.below(3) {
+    var choice = ""
+    for _ in 0..rng.below(3) { choice.add(parts[rng.below(parts.size)]) }
+    if choice.is_empty() or rng.below(4) == 0 {
+      choice = if side == "before" { "{choice}[end]" } else { "[start]{choice}" }
+    }
+
+    condition.add(" {choice}")
+  }
+
+  condition
+}
+
+pub fn Course.pattern_file(self) -> Text { @rules.map(rule => rule.line()).join("\n") }
+
+fn Rule.line(self) -> Text {
+  clause = if @conditions.is_empty() { "" } else { " when {@conditions.join(", ")}" }
+  "{@name} {@spelling} {written(@sounds)}{clause}"
 }
 
 pub fn Course.word_file(self) -> Text {
@@ -125,7 +156,14 @@ fn Course.decodes(self, word: Listing, marks: [(Int, Char)], taught: [Text]) -> 
     }
   }
 
-  spells_out(word.letters(), word.sounds, rules)
+  // Conditions see the base alone, with a bar at its ends and wherever the page has a mark.
+  var seen = "|"
+  for at, letter in word.letters().char_list() {
+    if marks.any(((place, _)) => place == at) { seen.push('|') }
+    seen.push_char(letter)
+  }
+
+  spells_out(word.letters(), word.sounds, rules, "{seen}|")
 }
 
 fn Listing.letters(self) -> Text { @spelling.replace("-", "").replace(".", "") }
@@ -152,21 +190,61 @@ fn joinings(base: Str, ending: Str, taught: [Text]) -> List<Text> {
   found
 }
 
-fn spells_out(letters: Str, sounds: Str, rules: [Rule]) -> Bool {
+// The letters are the last of those in `seen`.
+fn spells_out(letters: Str, sounds: Str, rules: [Rule], seen: Str) -> Bool {
   if letters.is_empty() { return sounds.is_empty() }
   for rule in rules {
-    var ways: List<(Text, Text)> = [(rule.spelling, rule.sounds)]
-    if rule.spelling.has('_') {
-      // Only a plain pattern fits the gap, since any other leaves a _ or a - that no word has.
-      ways = rules.map(gap => (rule.spelling.replace("_", gap.spelling), rule.sounds + gap.sounds))
-    }
+    var gaps: List<Rule> = [Rule { name: "", spelling: "", sounds: "" }]
 
-    for (spelled, said) in ways {
-      other_letters = letters.strip_prefix(spelled) else continue
-      other_sounds = sounds.strip_prefix(said) else continue
-      if spells_out(other_letters, other_sounds, rules) { return true }
+    // Only a plain pattern fits the gap, since any other leaves a _ or a - that no word has.
+    if rule.spelling.has('_') { gaps = copy rules }
+
+    for gap in gaps {
+      other_letters = letters.strip_prefix(rule.spelling.replace("_", gap.spelling)) else continue
+      other_sounds = sounds.strip_prefix(rule.sounds + gap.sounds) else continue
+      if rule.may_stand(seen, letters.size, other_letters.size)
+          and gap.may_stand(seen, letters.size - 1, other_letters.size + 1)
+          and spells_out(other_letters, other_sounds, rules, seen) {
+        return true
+      }
     }
   }
 
   false
+}
+
+// The rule's place is given by how many letters are left before it's read, and after.
+fn Rule.may_stand(self, seen: Str, left_before: Int, left_after: Int) -> Bool {
+  if @conditions.is_empty() { return true }
+
+  places = List.filled_by(seen.size, at => at).filter(at => seen[at] != '|')
+  earlier = seen[..places[places.size - left_before]]
+  later = seen[places[places.size - left_after - 1] + 1..]
+  @conditions.all(condition => {
+    (side, choices) = condition.trim_prefix("not ").cut(' ')
+    texts = (choices else "").words().list().flat_map(written_out)
+    is_found = texts.any(text => if side == "before" {
+      later.starts_with(text)
+    } else {
+      earlier.ends_with(text)
+    })
+
+    is_found != condition.starts_with("not ")
+  })
+}
+
+// Returns every text that a choice stands for in the small language.
+fn written_out(choice: Str) -> List<Text> {
+  for (class, members) in [
+    ("[vowel]", "aeiy"),
+    ("[consonant]", "bds"),
+    ("[end]", "|"),
+    ("[start]", "|"),
+  ] {
+    if choice.contains(class) {
+      return members.char_list().flat_map(c => written_out(choice.replace_first(class, "{c}")))
+    }
+  }
+
+  [choice]
 }

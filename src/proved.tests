@@ -9,14 +9,18 @@ data Case { course: Course, taught: List<Text>, sight: List<Text>, story: List<T
 
 fn Case.new(seed: u64) -> Case {
   var rng = random.new(seed)
-  course = Course.new(edit rng)
+  var course = Course.new(edit rng)
   var story: List<Text> = ["bab"]  // It's easy to sound out, and seldom listed.
   for word in course.listings { story.grow_by(rng.below(3), word.spelling) }
   rng.shuffle(edit story)
 
   progress = rng.below(8)
   taught = all_names.filter(_ => rng.below(7) < progress)
-  Case { course, taught, sight: story.filter(_ => rng.below(10) == 0), story }
+  sight = story.filter(_ => rng.below(10) == 0)
+
+  // A third of the courses have no conditions.
+  for _ in 0..6 * rng.below(3) { course.add_condition(edit rng, may_copy: true) }
+  Case { course, taught, sight, story }
 }
 
 fn Case.assessed(self) -> Assessment {
@@ -53,6 +57,13 @@ test "the made-up cases have every verdict, and the hard kinds of word" {
     found => found.spelling.has('-')
       and found.verdict is :decodable(how) | :blocked(how, _)
       and how.breakdown.suffixes.size >= 2
+  )
+  expect readings.any(
+    how => how.alignment.pieces.any(
+      piece => piece is :split(outer, inner)
+        and outer.conditions.size > 0
+        and inner.conditions.size > 0
+    )
   )
   for name in all_names { expect readings.any(how => how.names().has(name)) }
 }
@@ -148,4 +159,21 @@ test "a word's printed obstacles end at the very lesson that unlocks it" (seed: 
       expect names.all(name => taught.has(name)) == case.course.attempts(word, taught).has(true)
     }
   }
+}
+
+fn Case.readable_words(self) -> Set<Text> {
+  found = @assessed().findings.filter(finding => finding.verdict.is_readable())
+  Set.of(found.map(finding => finding.spelling))
+}
+
+test "a new condition makes no word readable, and a new line makes none unreadable" (seed: u64) {
+  case = Case.new(seed)
+  readable = case.readable_words()
+  var rng = random.new(~seed), tighter = copy case
+  for _ in 0..3 { tighter.course.add_condition(edit rng, may_copy: false) }
+  expect readable.has_all(tighter.readable_words())
+
+  // The changed lines come first, and the old ones are alternatives to them.
+  tighter.course.rules += case.course.rules
+  expect tighter.readable_words() == readable
 }
