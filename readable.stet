@@ -19,8 +19,6 @@ import ./src/report
 import ./src/source
 import ./src/words
 
-pub type Context = conditions.Context
-
 // The tutor's course. `Patterns.parse` and `Lexicon.parse` read her files' text.
 pub type Patterns = patterns.Patterns
 pub type Pattern = patterns.Pattern
@@ -52,6 +50,7 @@ pub type Suggestion = next_lesson.Suggestion
 pub type Reading = reading.Reading
 pub type Alignment = chart.Alignment
 pub type Piece = piece.Piece
+pub type Context = conditions.Context
 pub type Breakdown = endings.Breakdown
 pub type Suffix = endings.Suffix
 pub type SpellingChange = endings.SpellingChange

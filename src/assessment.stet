@@ -24,7 +24,8 @@ pub data Finding { spelling: Text, count: Int, verdict: Verdict, is_ambiguous: B
 pub data Obstacle { name: Text, lesson: Int?, count: Int, words: List<Finding> }
 
 // A word is unknown exactly when it's unlisted, and decodable exactly when taught patterns account
-// for all of its letters and sounds. It's irregular only if no patterns do, taught or not.
+// for all of its letters and sounds. It's irregular only if no patterns do, taught or not, and then
+// it's out of place exactly when some would if their conditions were ignored.
 pub spec fn Finding.is_honest(
   self,
   student: Student,
@@ -39,9 +40,9 @@ pub spec fn Finding.is_honest(
         reading.accounts_for(@spelling, patterns, lexicon) and reading.is_taught(student.taught)
       :sight => student.sight_words.has(@spelling)
       :blocked(reading, _) => reading.accounts_for(@spelling, patterns, lexicon)
-      :irregular => every reading: Reading {
-        not reading.accounts_for(@spelling, patterns, lexicon)
-      }
+      :out_of_place(shown) => shown.is_least_misplaced(@spelling, patterns, lexicon)
+        and every reading: Reading { not reading.accounts_for(@spelling, patterns, lexicon) }
+      :irregular => every reading: Reading { not reading.matches(@spelling, patterns, lexicon) }
       :unknown => true
     }
 }

@@ -44,10 +44,13 @@ pub type Verdict =
   | decodable(Reading)
   | sight  // It can't be sounded out yet, but the student knows it by sight.
   | blocked(Reading, needs: Set<Text>)  // This reading would work once `needs` were taught.
-  | irregular  // The tutor's patterns don't account for it, even with all of them taught.
+  | out_of_place(Reading)  // It's irregular, but this reading would do if conditions were ignored.
+  | irregular  // The tutor's patterns don't match it, even with all taught and no conditions.
   | unknown  // It isn't in the pronunciation list.
 
 pub fn Verdict.is_readable(self) -> Bool { self is :decodable(_) | :sight }
+
+pub fn Verdict.is_irregular(self) -> Bool { self is :out_of_place(_) | :irregular }
 
 // A word with all the ways that it might be read, whoever the student is.
 pub type Word {
@@ -124,11 +127,24 @@ pub fn Word.judge(self, student: Student, stages: [Set<Text>] = []) -> Verdict {
   // No reading is overlooked.
   claim every patterns: Patterns, lexicon: Lexicon, reading: Reading {
     if @is_from(patterns, lexicon) and reading.accounts_for(@spelling, patterns, lexicon) {
-      result is not :irregular
+      not result.is_irregular()
         and (result is :decodable(_) or not reading.is_taught(student.taught))
     }
   } by {
     every_reading_has_a_route(self, reading, student.taught, patterns, lexicon)
+  }
+
+  // An irregular word is out of place exactly when it has a reading that ignores conditions.
+  claim every patterns: Patterns, lexicon: Lexicon {
+    if result is :out_of_place(reading) and @is_from(patterns, lexicon) {
+      reading.is_least_misplaced(@spelling, patterns, lexicon)
+    }
+  }
+
+  claim every patterns: Patterns, lexicon: Lexicon, reading: Reading {
+    if result is :irregular and @is_from(patterns, lexicon) {
+      not reading.matches(@spelling, patterns, lexicon)
+    }
   }
 
   // None of a word's obstacles has been taught, and teaching them is enough.
@@ -165,10 +181,32 @@ pub fn Word.judge(self, student: Student, stages: [Set<Text>] = []) -> Verdict {
 
   if student.sight_words.has(@spelling) { return :sight }
 
-  nearest = readings.min_by(reading => reading.untaught(student.taught).size) else return :irregular
+  nearest = readings.min_by(reading => reading.untaught(student.taught).size) else {
+    closest = @least_misplaced_reading(student.taught) else return :irregular
+    return :out_of_place(closest)
+  }
+
   soonest = @soonest_reading(nearest, stages)
   (leanest, needs) = @leanest_reading(soonest, student.taught)
   :blocked(leanest, needs)
+}
+
+fn Word.least_misplaced_reading(self, taught: Set<Text>) -> Reading? {
+  claim every patterns: Patterns, lexicon: Lexicon {
+    if result is some(reading) and @is_from(patterns, lexicon) {
+      reading.is_least_misplaced(@spelling, patterns, lexicon)
+    }
+  }
+
+  claim every patterns: Patterns, lexicon: Lexicon, reading: Reading {
+    if @is_from(patterns, lexicon) and reading.matches(@spelling, patterns, lexicon) {
+      result is not none
+    }
+  }
+
+  @routes
+    .filter_map(route => route.best_reading(taught))
+    .min_by(reading => reading.alignment.misplaced.size)
 }
 
 // Returns a reading that opens at the earliest stage. `preferred` wins a tie, as it does if no
@@ -338,7 +376,7 @@ spec fn Word.has_route_for(self, alignment: Alignment) -> Bool {
   any route in @routes { route.allows(alignment) }
 }
 
-// Returns the best reading by each route that has one.
+// Returns the best reading by each route that has one in place.
 fn Word.readings(self, taught: Set<Text>) -> List<Reading> {
   claim every alignment: Alignment {
     if @has_route_for(alignment) { not result.is_empty() }
@@ -391,9 +429,13 @@ fn Route.reading(self, taught: Set<Text>) -> Reading? {
     }
   }
 
-  alignment = try @chart.align(taught)
-  if not alignment.misplaced.is_empty() { return none }
-  Reading { sounds: @sounds, breakdown: @breakdown, alignment }
+  best = try @best_reading(taught)
+  if best.alignment.misplaced.is_empty() { best } else { none }
+}
+
+// It has misplaced patterns if the route has no reading without them.
+fn Route.best_reading(self, taught: Set<Text>) -> Reading? {
+  Reading { sounds: @sounds, breakdown: @breakdown, alignment: try @chart.align(taught) }
 }
 
 pub spec fn Student.knows_all_of(self, other: Student) -> Bool {

@@ -41,6 +41,7 @@ fn verdict(spelling: Str, taught: Str, sight: Str = "") -> Text {
     :decodable(reading) => "decodable by {reading.names().join(" ")}"
     :sight => "sight"
     :blocked(_, needs) => "needs {needs.keys().join(" ")}"
+    :out_of_place(_) => "out of place"
     :irregular => "irregular"
     :unknown => "unknown"
   }

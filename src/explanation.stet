@@ -17,21 +17,33 @@ fn row(finding: Finding) -> List<Text> {
       "needs {needs.keys().join(" ")}",
       of_reading(reading),
     ]
+    :out_of_place(reading) => [finding.spelling, "out of place", of_reading(reading)]
     :irregular => [finding.spelling, "irregular"]
     :unknown => [finding.spelling, "unknown"]
   }
 }
 
 pub fn of_reading(reading: Reading) -> Text {
-  pieces = reading.alignment.pieces.map(piece => of_piece(piece))
-  (pieces + reading.breakdown.suffixes.map(of_suffix)).join("  ")
+  var shown = List<Text>(), at = 0
+  for piece in reading.alignment.pieces {
+    for (offset, text) in patterns_of(piece) {
+      shown.push(if reading.alignment.misplaced.has(at + offset) { "{text}!" } else { text })
+    }
+
+    at += piece.byte_count()
+  }
+
+  (shown + reading.breakdown.suffixes.map(of_suffix)).join("  ")
 }
 
-fn of_piece(piece: Piece) -> Text {
+// Returns each of the piece's patterns, with the byte of the piece at which it begins.
+fn patterns_of(piece: Piece) -> List<(Size, Text)> {
   match piece {
-    :whole(pattern) => pair(pattern.letters, pattern.sounds)
-    :split(outer, inner) =>
-      pair("{outer.before}_{outer.after}", outer.sounds) + "  " + pair(inner.letters, inner.sounds)
+    :whole(pattern) => [(0, pair(pattern.letters, pattern.sounds))]
+    :split(outer, inner) => [
+      (0, pair("{outer.before}_{outer.after}", outer.sounds)),
+      (outer.before.size, pair(inner.letters, inner.sounds)),
+    ]
   }
 }
 

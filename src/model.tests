@@ -137,11 +137,20 @@ fn written(sounds: Str) -> Text {
 pub fn Course.attempts(self, spelling: Str, taught: [Text]) -> List<Bool> {
   @listings
     .filter(word => word.spelling == spelling)
-    .map(word => @decodes(word, word.marks(), taught))
+    .map(word => @fewest_misplaced(word, word.marks(), taught) == 0)
+}
+
+// Returns the fewest misplaced patterns of any reading, or none if there's no reading at all.
+pub fn Course.least_misplaced(self, spelling: Str) -> Int? {
+  @listings
+    .filter(word => word.spelling == spelling)
+    .filter_map(word => @fewest_misplaced(word, word.marks(), all_names))
+    .min()
 }
 
 // The marks are those of the word on the page. Each of its bases has the same ones, or none.
-fn Course.decodes(self, word: Listing, marks: [(Int, Char)], taught: [Text]) -> Bool {
+fn Course.fewest_misplaced(self, word: Listing, marks: [(Int, Char)], taught: [Text]) -> Int? {
+  var counts = List<Int>()
   rules = @rules.filter(rule => taught.has(rule.name))
   for rule in rules {
     ending = rule.spelling.strip_prefix("-") else continue
@@ -150,8 +159,8 @@ fn Course.decodes(self, word: Listing, marks: [(Int, Char)], taught: [Text]) -> 
           and joinings(base.letters(), ending, taught).has(word.letters())
           and (base.marks().is_empty()
             or base.marks() == marks.filter(((at, _)) => at < base.letters().size))
-          and @decodes(base, marks, taught) {
-        return true
+          and @fewest_misplaced(base, marks, taught) is some(count) {
+        counts.push(count)
       }
     }
   }
@@ -163,7 +172,8 @@ fn Course.decodes(self, word: Listing, marks: [(Int, Char)], taught: [Text]) -> 
     seen.push_char(letter)
   }
 
-  spells_out(word.letters(), word.sounds, rules, "{seen}|")
+  if spell_out(word.letters(), word.sounds, rules, "{seen}|") is some(count) { counts.push(count) }
+  counts.min()
 }
 
 fn Listing.letters(self) -> Text { @spelling.replace("-", "").replace(".", "") }
@@ -190,9 +200,13 @@ fn joinings(base: Str, ending: Str, taught: [Text]) -> List<Text> {
   found
 }
 
-// The letters are the last of those in `seen`.
-fn spells_out(letters: Str, sounds: Str, rules: [Rule], seen: Str) -> Bool {
-  if letters.is_empty() { return sounds.is_empty() }
+// Returns the fewest misplaced rules that spell out the letters, which are the last in `seen`.
+fn spell_out(letters: Str, sounds: Str, rules: [Rule], seen: Str) -> Int? {
+  if letters.is_empty() {
+    return if sounds.is_empty() { 0 } else { none }
+  }
+
+  var counts = List<Int>()
   for rule in rules {
     var gaps: List<Rule> = [Rule { name: "", spelling: "", sounds: "" }]
 
@@ -202,15 +216,14 @@ fn spells_out(letters: Str, sounds: Str, rules: [Rule], seen: Str) -> Bool {
     for gap in gaps {
       other_letters = letters.strip_prefix(rule.spelling.replace("_", gap.spelling)) else continue
       other_sounds = sounds.strip_prefix(rule.sounds + gap.sounds) else continue
-      if rule.may_stand(seen, letters.size, other_letters.size)
-          and gap.may_stand(seen, letters.size - 1, other_letters.size + 1)
-          and spells_out(other_letters, other_sounds, rules, seen) {
-        return true
-      }
+      var count = spell_out(other_letters, other_sounds, rules, seen) else continue
+      if not rule.may_stand(seen, letters.size, other_letters.size) { count += 1 }
+      if not gap.may_stand(seen, letters.size - 1, other_letters.size + 1) { count += 1 }
+      counts.push(count)
     }
   }
 
-  false
+  counts.min()
 }
 
 // The rule's place is given by how many letters are left before it's read, and after.

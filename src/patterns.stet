@@ -36,8 +36,7 @@ pub data Patterns {
   endings: List<Ending> = [],
 }
 
-// Reads lines such as "sh sh SH", "long-a a_e EY", "-ed -ed IH D" and "quiet-b b silent when after
-// m".
+// Reads lines such as "sh sh SH", "long-a a_e EY", "-ed -ed IH D" and "mb b silent when after m".
 pub fn Patterns.parse(file: Str) -> Patterns fails source.BadLine {
   var patterns = Patterns {}
   for line in source.lines(file) { patterns.add_line(line) }

@@ -2,6 +2,7 @@
 // code on both sides of the proofs, and the definitions that the claims are stated in.
 import random
 import ./assessment { Assessment }
+import ./explanation
 import ./model { Course, all_names }
 import ./report
 
@@ -37,14 +38,18 @@ fn Case.verdict(self, word: Str) -> Str {
   if attempts.is_empty() { return "unknown" }
   if attempts.has(true) { return "decodable" }
   if @sight.has(word) { return "known by sight" }
-  if @course.attempts(word, all_names).has(true) { "not taught yet" } else { "irregular" }
+  match @course.least_misplaced(word) {
+    none => "irregular"
+    some(0) => "not taught yet"
+    some(_) => "out of place"
+  }
 }
 
 const verdicts = ["decodable", "known by sight", "not taught yet", "irregular", "unknown"]
 
 test "the made-up cases have every verdict, and the hard kinds of word" {
   cases = List.filled_by(60, seed => Case.new(u64(seed)))
-  for verdict in verdicts {
+  for verdict in verdicts[..] + ["out of place"] {
     expect cases.any(case => case.story.any(word => case.verdict(word) == verdict))
   }
 
@@ -52,6 +57,9 @@ test "the made-up cases have every verdict, and the hard kinds of word" {
   readings = findings.filter_map(found => if found.verdict is :decodable(how) { how } else { none })
   expect findings.any(finding => finding.is_ambiguous)
   expect findings.any(finding => finding.verdict is :blocked(_, needs) and needs.size >= 4)
+  expect findings.any(
+    found => found.verdict is :out_of_place(how) and how.alignment.misplaced.size >= 3
+  )
   expect readings.any(how => how.breakdown.suffixes.size >= 3)
   expect findings.any(
     found => found.spelling.has('-')
@@ -77,6 +85,7 @@ test "each verdict and printed count agrees with the model" (seed: u64) {
       :decodable(_) => "decodable"
       :sight => "known by sight"
       :blocked(_, _) => "not taught yet"
+      :out_of_place(_) => "out of place"
       :irregular => "irregular"
       :unknown => "unknown"
     }
@@ -87,13 +96,23 @@ test "each verdict and printed count agrees with the model" (seed: u64) {
   }
 
   text = report.of_passage(found)
-  expected = case.story.map(word => case.verdict(word))
+  expected = case.story.map(word => case.verdict(word).replace("out of place", "irregular"))
   for verdict in verdicts {
     expect text.contains(" {expected.count(each => each == verdict)}  {verdict}\n")
   }
 
   readable = expected.count(verdict => verdict is "decodable" | "known by sight")
   expect text.contains("Readable: {readable} of {case.story.size} word")
+}
+
+test "a word that's out of place is shown with the model's fewest misplaced patterns" (seed: u64) {
+  case = Case.new(seed)
+  for row in explanation.of_words(case.assessed().findings).lines() {
+    word = row.cut(' ').0
+    is_out_of_place = case.verdict(word) == "out of place"
+    expect row.contains("  out of place  ") == is_out_of_place
+    expect row.count("!") == if is_out_of_place { case.course.least_misplaced(word) } else { 0 }
+  }
 }
 
 test "the named lesson and its words agree with the model" (seed: u64) {

@@ -10,14 +10,40 @@ import ./sound { Sound }
 pub data Reading { sounds: List<Sound>, breakdown: Breakdown, alignment: Alignment }
 
 // The reading is made of the tutor's patterns, and has every letter of the word and every sound of
-// one of its listed pronunciations, in order, with nothing added. Each pattern's conditions hold.
-pub spec fn Reading.accounts_for(self, word: Str, patterns: Patterns, lexicon: Lexicon) -> Bool {
+// one of its listed pronunciations, in order, with nothing added. Conditions are ignored.
+pub spec fn Reading.matches(self, word: Str, patterns: Patterns, lexicon: Lexicon) -> Bool {
   opaque
   lexicon.lists(word, @sounds)
     and @breakdown.explains(word, @sounds, patterns.endings, lexicon)
     and @alignment.accounts_for(@breakdown.base.bytes, @breakdown.sounds)
     and @alignment.uses_only(patterns)
-    and @alignment.misplaced_in(Context.of(@breakdown.base, word)).is_empty()
+}
+
+// The reading matches the word, and each pattern stands where its conditions allow.
+pub spec fn Reading.accounts_for(self, word: Str, patterns: Patterns, lexicon: Lexicon) -> Bool {
+  opaque
+  @matches(word, patterns, lexicon) and @misplaced_in(word).is_empty()
+}
+
+pub spec fn Reading.misplaced_in(self, word: Str) -> [Int] {
+  @alignment.misplaced_in(Context.of(@breakdown.base, word))
+}
+
+// The reading matches the word, and names just the patterns that are misplaced. No other has fewer.
+pub spec fn Reading.is_least_misplaced(
+  self,
+  word: Str,
+  patterns: Patterns,
+  lexicon: Lexicon,
+) -> Bool {
+  opaque
+  @matches(word, patterns, lexicon)
+    and @alignment.misplaced == @misplaced_in(word)
+    and every other: Reading {
+      if other.matches(word, patterns, lexicon) {
+        @alignment.misplaced.size <= other.misplaced_in(word).size
+      }
+    }
 }
 
 pub spec fn Reading.is_taught(self, taught: Set<Text>) -> Bool {

@@ -17,6 +17,10 @@ pub fn of_passage(assessment: Assessment) -> Text {
       having(assessment, verdict => verdict is :irregular),
     ),
     word_section(
+      "Irregular, since a pattern is out of place",
+      having(assessment, verdict => verdict is :out_of_place(_)),
+    ),
+    word_section(
       "Unknown, since the pronunciation list lacks them",
       having(assessment, verdict => verdict is :unknown),
     ),
@@ -33,7 +37,7 @@ fn summary(assessment: Assessment) -> Text {
     count_row("decodable", having(assessment, verdict => verdict is :decodable(_))),
     count_row("known by sight", having(assessment, verdict => verdict is :sight)),
     count_row("not taught yet", having(assessment, verdict => verdict is :blocked(_, _))),
-    count_row("irregular", having(assessment, verdict => verdict is :irregular)),
+    count_row("irregular", having(assessment, verdict => verdict.is_irregular())),
     count_row("unknown", having(assessment, verdict => verdict is :unknown)),
   ]
   readable = assessment.readable_count
