@@ -64,6 +64,27 @@ All are UTF-8. Except in the passage, `#` begins a comment. A course is a folder
     -ed      -ed  T       # an ending
     -ed      -ed  IH D
 
+**Conditions** say where in a word a plain or split pattern applies. They follow `when` and are parted by commas, and all of them have to hold. A pattern with none applies anywhere, and an ending can't have any.
+
+    short-o  o    AO      when not before r
+    quiet-b  b    silent  when after m, before [end]
+    open-o   o    OW      when before [end] [consonant][vowel]
+    long-a   a_e  EY      when before [end]
+    soft-c   c    S       when before e i y
+    quiet-k  k    silent  when after [start], before n
+
+- A condition is `before`, `after`, `not before` or `not after`, and one or more choices. `before` holds if the letters right after the pattern begin with any choice, and `after` if those right before it end with one. `not` means that none does.
+- A choice is a run of letters, `[vowel]` (a, e, i, o, u or y) and `[consonant]` (the rest of a to z). `[end]` may finish a `before` choice, and `[start]` may begin an `after` choice, and either can stand alone. `when`, `not`, `before` and `after` can't be choices.
+- A split pattern looks outward from its first and last letters. The pattern in its gap keeps its own conditions, and sees its real neighbors.
+- Lines that differ only in their conditions are alternatives.
+- When endings come off, conditions see the base alone, such as "crumb" in "crumbs" or "race" in "racing". A reading with no ending sees the whole word.
+- In a joined word, each hyphen or period is an end and a start, and no condition looks across it. That holds in its base too, even one that's listed without marks.
+- An apostrophe at a word's end or start is ignored. Inside, it's a letter, and is neither a vowel nor a consonant.
+
+A word that only conditions rule out counts as irregular, but is listed under "Irregular, since a pattern is out of place". Look there for a condition that's too tight. `--explain` shows a reading with the fewest misplaced patterns, taught or not, and puts `!` after each:
+
+    rabbit  out of place  r=R  a=AE  b=B  b=silent!  i=IH  t=T
+
 **lessons.txt** has a title and pattern names on each line, in teaching order. The spelling changes `doubling` (hopped), `drop-e` (baked) and `y-to-i` (cried) are built in, and have to be taught too.
 
     Magic e: long-a
@@ -98,6 +119,8 @@ fn main() {
 ```
 
 A `Passage` can be assessed for any number of students. For one word, use `Word.new` and `judge`. Unlike a passage, that word has to be in lower case already, and its obstacles are chosen without regard to the lessons.
+
+An irregular word's verdict is `:out_of_place(reading)` if only conditions rule it out, and otherwise `:irregular`. `is_irregular()` is true of both. The reading's `alignment.misplaced` has the byte of its base at which each misplaced pattern begins.
 
 ## What's proved, and what's tested
 These are proved of the library's verdicts and assessments, for every course, student and text. src/proved.stet has the rules that span several calls, and src/proofs/ has the lemmas.

@@ -138,10 +138,14 @@ const more_words = """
 // Runs a scene on the sample course, with more words and a pattern that's in no lesson.
 fn with_larger_sample(scene: fn()) {
   scenarios.run(main, autostart: false, files: sample, () => {
-    add_lines("course/patterns.txt", "am am AE M")
-    add_lines("course/pronunciations.txt", more_words)
+    enlarge_sample()
     scene()
   })
+}
+
+fn enlarge_sample() {
+  add_lines("course/patterns.txt", "am am AE M")
+  add_lines("course/pronunciations.txt", more_words)
 }
 
 fn add_lines(path: Str, lines: Str) {
@@ -265,8 +269,17 @@ test "obstacles follow the lessons' order, even if a later one is the best next"
   })
 }
 
+type SampleChange = unchanged | larger | more_conditions
+
 test "the sample story's report is the one in the README" with scenarios {
-  with_larger_sample(() => {
+  change = each(SampleChange.all)
+  scenarios.run(main, autostart: false, files: sample, () => {
+    match change {
+      :unchanged => {}
+      :larger => enlarge_sample()
+      :more_conditions => add_conditions()
+    }
+
     outcome = run_command("--course course --sight sight.txt --through 5 story.txt")
     expect outcome.stdout == """
       Band: frustration (too hard for now)
@@ -301,5 +314,137 @@ test "the sample story's report is the one in the README" with scenarios {
         wind
 
       """
+  })
+}
+
+const words_for_conditions = """
+  for         F AO1 R
+  fork        F AO1 R K
+  old         OW1 L D
+  robot       R OW1 B AA2 T
+  most        M OW1 S T
+  rabbit      R AE1 B IH0 T
+  name        N EY1 M
+  named       N EY1 M D
+  race        R EY1 S
+  racing      R EY1 S IH0 NG
+  knot        N AA1 T
+  slip-knot   S L IH1 P N AA2 T
+  slipknot    S L IH1 P N AA2 T
+  costar      K OW1 S T AA2 R
+  co-starred  K OW1 S T AA2 R D
+  """
+
+// The sample's own conditions are on short-o and quiet-b. This gives it four more, and a lesson.
+fn add_conditions() {
+  lines = (read_file("course/patterns.txt") else panic("the sample has this file"))
+    .replace("open-o   o    OW", "open-o o OW when before [end] [consonant][vowel]")
+    .replace("long-a   a_e  EY", "long-a a_e EY when before [end]")
+  write_file("course/patterns.txt", lines)
+  add_lines("course/patterns.txt", "soft-c c S when before e i y")
+  add_lines("course/patterns.txt", "quiet-k k silent when after [start], before n")
+  add_lines("course/lessons.txt", "Soft c and kn: soft-c quiet-k")
+  add_lines("course/pronunciations.txt", words_for_conditions)
+}
+
+fn with_conditions(scene: fn()) {
+  scenarios.run(main, autostart: false, files: sample, () => {
+    add_conditions()
+    scene()
+  })
+}
+
+const out_of_place = "Irregular, since a pattern is out of place"
+
+test "a story with fork and for waits for Bossy r" with scenarios {
+  with_conditions(() => {
+    text = explained("His dog got a fork for Jake.", through: 7, sight: "a")
+    expect text.starts_with("Band: frustration (too hard for now)\nReadable: 5 of 7 words")
+    expect obstacle_lines(text) == ["or (lesson 11) blocks 2 words"]
+    expect text.contains("blocks 2 words\n  fork, for\n") and text.contains("Best next: lesson 11 ")
+    expect explained("His dog got a fork for Jake.", through: 11, sight: "a")
+      .starts_with("Band: ready")
+  })
+}
+
+test "rabbit doesn't pass by the silent b of crumb, and has its own heading" with scenarios {
+  with_conditions(() => {
+    text = explained("crumb crumbs rabbit said", through: 12)
+    expect text.contains("Readable: 2 of 4 words") and text.contains(" 2  irregular\n")
+    expect text.contains("Irregular, since no patterns fit\n  said\n\n{out_of_place}\n  rabbit\n\n")
+    expect text.contains("\nrabbit  out of place  r=R  a=AE  b=B  b=silent!  i=IH  t=T\n")
+
+    known = explained("crumb crumbs rabbit said", through: 12, sight: "rabbit")
+    expect known.contains("Readable: 3 of 4 words") and not known.contains("out of place")
+  })
+}
+
+test "the words that are out of place come before the unknown ones" with scenarios {
+  with_conditions(() => {
+    expect explained("Giles rabbit rabbit", through: 0)
+      .contains("{out_of_place}\n  rabbit×2\n\nUnknown, since")
+  })
+}
+
+test "another line for a pattern lets in the word that was out of place" with scenarios {
+  with_conditions(() => {
+    text = explained("robot old most", through: 8)
+    expect text.contains("Readable: 1 of 3 words")
+    expect obstacle_lines(text) == ["old (lesson 12) blocks 1 word"]
+    expect text.lines().last_items(3) == [
+      "robot  decodable     r=R  o=OW  b=B  o=AA  t=T",
+      "old    needs old     old=OW+L+D",
+      "most   out of place  m=M  o=OW!  s=S  t=T",
+    ]
+
+    add_lines("course/patterns.txt", "open-o o OW when before st[end]")
+    later = explained("robot old most", through: 8)
+    expect later.contains("Readable: 2 of 3 words")
+    expect later.contains("\nrobot  decodable") and later.contains("\nmost   decodable")
+  })
+}
+
+test "conditions see the base of named and racing" with scenarios {
+  with_conditions(() => {
+    early = explained("name named", through: 7)
+    expect early.contains("\nname   decodable") and early.contains("\nnamed  needs drop-e  ")
+    expect obstacle_lines(early) == ["drop-e (lesson 9) blocks 1 word"]
+    expect obstacle_lines(explained("race racing", through: 12))
+      == ["soft-c (lesson 13) blocks 2 words"]
+    expect explained("name named race racing", through: 13).contains(" 4  decodable\n")
+  })
+}
+
+test "a hyphen is an end and a start, even in a base that's listed without it" with scenarios {
+  with_conditions(() => {
+    text = explained("knot slip-knot slipknot co-starred costar", through: 13)
+    expect text.contains("Readable: 3 of 5 words (60%)\n  3  decodable\n")
+    expect text.contains("{out_of_place}\n  slipknot, costar\n")
+  })
+}
+
+test "a mistake in a condition is reported with its file and line" with scenarios {
+  incomplete = "expected before, after, not before or not after, and then choices"
+  no_choice = "isn't a choice, as in: before e [vowel]r s[end], after [start][consonant]"
+  (line, message) = each<(Str, Text)>(
+    ("-ed -ed T when after k", "an ending can't have conditions"),
+    ("soft-g g when before e", "expected a name, a spelling and its sounds, as in: long-a a_e EY"),
+    ("soft-g g JH when", incomplete),
+    ("soft-g g JH when before e,", incomplete),
+    ("soft-g g JH when not before", incomplete),
+    ("soft-g g JH when near e", incomplete),
+    (
+      "soft-g g JH when after d before e",
+      "before can't be a choice, and conditions are parted by commas",
+    ),
+    ("soft-g g JH when after [end]", "[end] {no_choice}"),
+    ("soft-g g JH when before [end]e", "[end]e {no_choice}"),
+    ("soft-g g JH when before [vowels]", "[vowels] {no_choice}"),
+  )
+  with_conditions(() => {
+    add_lines("course/patterns.txt", line)
+    number = (read_file("course/patterns.txt") else "").lines().size
+    expect run_command("--course course --through 1 story.txt")
+      == refusal(1, "patterns.txt, line {number}: {message}")
   })
 }

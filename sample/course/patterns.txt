@@ -1,4 +1,4 @@
-# NAME  SPELLING  SOUNDS. Lines that share a name are taught together.
+# NAME  SPELLING  SOUNDS, and then any conditions. Lines that share a name are taught together.
 
 b b B
 c c K
@@ -26,7 +26,7 @@ short-a  a    AE
 short-e  e    EH
 short-i  i    IH
 short-o  o    AA
-short-o  o    AO
+short-o  o    AO      when not before r
 short-u  u    AH
 
 s-as-z   s    Z
@@ -64,7 +64,7 @@ or       or   AO R
 er       er   ER
 ind      ind  AY N D
 old      old  OW L D
-quiet-b  b    silent
+quiet-b  b    silent  when after m, before [end]
 
 -s    -s    S
 -s    -s    Z
