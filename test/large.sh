@@ -29,3 +29,15 @@ awk 'BEGIN {
 "$PROGRAM" --course course --through 11 book > out
 grep -F 'Readable: 300,000 of 400,000 words (75%)' out
 grep -F 'lesson 12 (Short i) unlocks 100,000 words, to reach 100%' out
+
+# The same book, with conditions on every line. Those on i are too tight for any word.
+awk '{
+  print $0, "when not before x y z [vowel][vowel], after [start] [consonant]" \
+    ($1 == "i" ? ", not before [end]" : "")
+}' course/patterns.txt > patterns
+mv patterns course/patterns.txt
+
+"$PROGRAM" --course course --through 12 --explain book > out
+grep -F 'Readable: 300,000 of 400,000 words (75%)' out
+grep -F '100,000  irregular' out
+[ "$(grep -c 'out of place .* i=IH!$' out)" = 5000 ]

@@ -24,3 +24,21 @@ END
 
 stet run src/main.stet > out
 printf '1 of 2\nMagic e\n' | diff - out
+
+# A caller can tell a word that only a condition rules out from one that nothing fits.
+cat > src/main.stet <<'END'
+import tutor/readable { Lexicon, Patterns, Student, Word }
+
+fn main() {
+  patterns = Patterns.parse("a a AE\nb b B\nquiet-b b silent when after m")
+  lexicon = Lexicon.parse("abb AE B\nba B EY")
+  for spelling in ["abb", "ba"] {
+    verdict = Word.new(spelling, patterns, lexicon).judge(Student { taught: Set() })
+    places = if verdict is :out_of_place(reading) { reading.alignment.misplaced.size } else { 0 }
+    Console.print("{spelling} {verdict.is_irregular()} {places}")
+  }
+}
+END
+
+stet run src/main.stet > out
+printf 'abb true 1\nba true 0\n' | diff - out
