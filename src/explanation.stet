@@ -27,7 +27,7 @@ pub fn of_reading(reading: Reading) -> Text {
   var shown = List<Text>(), at = 0
   for piece in reading.alignment.pieces {
     for (offset, text) in patterns_of(piece) {
-      shown.push(if reading.alignment.misplaced.has(at + offset) { "{text}!" } else { text })
+      shown.push(if reading.alignment.misplaced.has(Size(at + offset)) { "{text}!" } else { text })
     }
 
     at += piece.byte_count()

@@ -92,28 +92,36 @@ pub proof fn taught_alignment_is_a_taught_path(
   alignment: Alignment,
   taught: Set<Text>,
 ) {
-  claim if chart.has_path(alignment) and alignment.is_taught(taught) {
+  claim if chart.has_path(alignment)
+      and alignment.is_taught(taught)
+      and alignment.misplaced_in(chart.context).is_empty() {
     chart.has_taught_path(taught)
   }
 
-  taught_pieces_lead(chart.steps, start, chart.end(), alignment.pieces, taught)
+  taught_pieces_lead(chart, chart.steps, start, alignment.pieces, taught)
 }
 
 proof fn taught_pieces_lead(
+  chart: Chart,
   steps: [Step],
   from: Position,
-  to: Position,
   pieces: [Frozen<Piece>],
   taught: Set<Text>,
 ) {
-  claim if traces(steps, from, to, pieces) and every piece in pieces { piece.is_taught(taught) } {
-    leads(steps, from, to, taught)
+  require every step in steps {
+    covers(step, chart.letters.bytes, chart.sounds) and is_marked(step, chart.context)
+  }
+
+  claim if traces(steps, from, chart.end(), pieces)
+      and misplaced_along(pieces, chart.context, from.byte).is_empty()
+      and every piece in pieces { piece.is_taught(taught) } {
+    leads(steps, from, chart.end(), taught)
   }
 
   if steps.size > 0 {
-    taught_pieces_lead(steps[1..], from, to, pieces, taught)
+    taught_pieces_lead(chart, steps[1..], from, pieces, taught)
     if pieces.size > 0 {
-      taught_pieces_lead(steps[1..], steps[0].to, to, pieces[1..], taught)
+      taught_pieces_lead(chart, steps[1..], steps[0].to, pieces[1..], taught)
     }
   }
 }
@@ -150,8 +158,26 @@ pub proof fn taught_path_is_a_taught_alignment(
 
   claim alignment.accounts_for(chart.letters.bytes, chart.sounds)
   claim alignment.is_taught(taught) and alignment.uses_only(patterns)
+  claim alignment.misplaced_in(chart.context).is_empty()
 
   path_spells_the_rest(chart.steps, start, chart.end(), taught, chart.letters.bytes, chart.sounds)
+  path_is_in_place(chart, chart.steps, start, taught)
+}
+
+proof fn path_is_in_place(chart: Chart, steps: [Step], from: Position, taught: Set<Text>) {
+  spec pieces = pieces_along(steps, from, chart.end(), taught)
+
+  require leads(steps, from, chart.end(), taught)
+  require every step in steps {
+    covers(step, chart.letters.bytes, chart.sounds) and is_marked(step, chart.context)
+  }
+
+  claim misplaced_along(pieces, chart.context, from.byte).is_empty()
+
+  if steps.size > 0 {
+    next = if leads(steps[1..], from, chart.end(), taught) { from } else { steps[0].to }
+    path_is_in_place(chart, steps[1..], next, taught)
+  }
 }
 
 proof fn path_spells_the_rest(
