@@ -2,8 +2,8 @@
 part proofs/decoding
 
 import ./chart {
-  Alignment, Chart, taught_alignment_is_a_taught_path, taught_path_is_a_taught_alignment,
-  teaching_keeps_paths,
+  Alignment, Chart, loosening_keeps_an_alignment, taught_alignment_is_a_taught_path,
+  taught_path_is_a_taught_alignment, teaching_keeps_paths,
 }
 import ./conditions { Context }
 import ./endings { Breakdown, breakdowns }

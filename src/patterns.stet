@@ -55,6 +55,32 @@ pub spec fn Patterns.has_all_of(self, other: Patterns) -> Bool {
     and every ending in other.endings { @endings.has(ending) }
 }
 
+// Each of the other's lines is one of these, with perhaps more conditions.
+pub spec fn Patterns.is_as_loose_as(self, other: Patterns) -> Bool {
+  every pattern in other.plain {
+    any own in @plain { own.is_as_loose_as(pattern) }
+  }
+    and every pattern in other.split {
+      any own in @split { own.is_as_loose_as(pattern) }
+    }
+    and every ending in other.endings { @endings.has(ending) }
+}
+
+pub spec fn Pattern.is_as_loose_as(self, other: Pattern) -> Bool {
+  @name == other.name
+    and @letters == other.letters
+    and @sounds == other.sounds
+    and every condition in @conditions { other.conditions.has(condition) }
+}
+
+pub spec fn SplitPattern.is_as_loose_as(self, other: SplitPattern) -> Bool {
+  @name == other.name
+    and @before == other.before
+    and @after == other.after
+    and @sounds == other.sounds
+    and every condition in @conditions { other.conditions.has(condition) }
+}
+
 fn Patterns.add_line(edit self, line: Line) {
   // A line never replaces an earlier one, even if they share a name or a spelling.
   claim @has_all_of(old self)

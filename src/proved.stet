@@ -2,7 +2,8 @@
 // of the text's running words and of `Student.can_read`, and not of the routes that the code kept.
 import ./assessment { assess }
 import ./decoding {
-  Student, new_patterns_lose_no_word, routes_decide_readability, unlocking_takes_every_need,
+  Student, new_conditions_gain_no_word, new_patterns_lose_no_word, routes_decide_readability,
+  unlocking_takes_every_need,
 }
 import ./lessons { Lesson }
 import ./lexicon { Lexicon }
@@ -95,6 +96,32 @@ pub proof fn new_patterns_never_hurt(
     if before.can_read(spelling, patterns, lexicon) { after.can_read(spelling, more, lexicon) }
   } by {
     new_patterns_lose_no_word(spelling, before, after, patterns, more, lexicon)
+  }
+}
+
+// The tutor may add any conditions to any of her lines.
+pub proof fn new_conditions_never_help(
+  text: Str,
+  student: Student,
+  sequence: [Lesson],
+  patterns: Patterns,
+  tighter: Patterns,
+  lexicon: Lexicon,
+) {
+  require patterns.is_as_loose_as(tighter)
+  claim if Passage.new(text, patterns, lexicon) returns passage
+      and assess(passage, student, sequence) returns earlier
+      and Passage.new(text, tighter, lexicon) returns redone
+      and assess(redone, student, sequence) returns later {
+    later.readable_count <= earlier.readable_count
+  }
+
+  prove every spelling in words.split(text, lexicon) {
+    if student.can_read(spelling, tighter, lexicon) {
+      student.can_read(spelling, patterns, lexicon)
+    }
+  } by {
+    new_conditions_gain_no_word(spelling, student, patterns, tighter, lexicon)
   }
 }
 

@@ -221,3 +221,92 @@ proof fn teaching_keeps_steps(
   require more.has_all(taught)
   claim if leads(steps, from, to, taught) { leads(steps, from, to, more) }
 }
+
+// Returns the same alignment, made of these patterns where they're as loose as its own.
+pub spec fn Alignment.loosened(self, patterns: Patterns) -> Alignment {
+  Alignment { pieces: all_loosened(@pieces, patterns), untaught_count: 0 }
+}
+
+spec fn all_loosened(pieces: [Frozen<Piece>], patterns: Patterns) -> [Frozen<Piece>] {
+  claim result.size == pieces.size
+
+  first = pieces.first() else return []
+  [Frozen.of(loosened(first, patterns))] + all_loosened(pieces[1..], patterns)
+}
+
+spec fn loosened(piece: Piece, patterns: Patterns) -> Piece {
+  opaque
+  match piece {
+    :whole(pattern) =>
+      :whole(patterns.plain.first_where(own => own.is_as_loose_as(pattern)) else pattern)
+    :split(outer, inner) => :split(
+      patterns.split.first_where(own => own.is_as_loose_as(outer)) else outer,
+      patterns.plain.first_where(own => own.is_as_loose_as(inner)) else inner,
+    )
+  }
+}
+
+pub proof fn loosening_keeps_an_alignment(
+  alignment: Alignment,
+  tight: Patterns,
+  loose: Patterns,
+  context: Context,
+  taught: Set<Text>,
+) {
+  spec looser = alignment.loosened(loose)
+
+  require loose.is_as_loose_as(tight), alignment.uses_only(tight), alignment.is_taught(taught)
+  require alignment.misplaced_in(context).is_empty()
+
+  claim looser.uses_only(loose) and looser.is_taught(taught)
+  claim looser.misplaced_in(context).is_empty()
+  claim every letters: List<u8>, sounds: List<Sound> {
+    looser.accounts_for(letters, sounds) == alignment.accounts_for(letters, sounds)
+  }
+
+  loosening_keeps_pieces(alignment.pieces, tight, loose, context, 0, taught)
+}
+
+proof fn loosening_keeps_pieces(
+  pieces: [Frozen<Piece>],
+  tight: Patterns,
+  loose: Patterns,
+  context: Context,
+  at: Int,
+  taught: Set<Text>,
+) {
+  spec looser = all_loosened(pieces, loose)
+
+  require loose.is_as_loose_as(tight), misplaced_along(pieces, context, at).is_empty()
+  require every piece in pieces { is_made_from(piece, tight) and piece.is_taught(taught) }
+
+  claim every piece in looser { is_made_from(piece, loose) and piece.is_taught(taught) }
+  claim misplaced_along(looser, context, at).is_empty()
+  claim looser.flat_map(piece => letters_of(piece)) == pieces.flat_map(piece => letters_of(piece))
+  claim looser.flat_map(piece => sounds_of(piece)) == pieces.flat_map(piece => sounds_of(piece))
+
+  if pieces.first() is some(first) {
+    loosening_keeps_a_piece(first, tight, loose, context, at, taught)
+    loosening_keeps_pieces(pieces[1..], tight, loose, context, at + letters_of(first).size, taught)
+  }
+}
+
+proof fn loosening_keeps_a_piece(
+  piece: Piece,
+  tight: Patterns,
+  loose: Patterns,
+  context: Context,
+  at: Int,
+  taught: Set<Text>,
+) {
+  spec looser = loosened(piece, loose)
+
+  require loose.is_as_loose_as(tight), is_made_from(piece, tight), piece.is_taught(taught)
+  require misplaced_in(piece, context, at).is_empty()
+
+  claim is_made_from(looser, loose) and looser.is_taught(taught)
+  claim misplaced_in(looser, context, at).is_empty()
+  claim letters_of(looser) == letters_of(piece) and sounds_of(looser) == sounds_of(piece)
+
+  unfold loosened(piece, loose)
+}

@@ -130,3 +130,27 @@ pub proof fn new_patterns_lose_no_word(
     }
   }
 }
+
+pub proof fn new_conditions_gain_no_word(
+  spelling: Str,
+  student: Student,
+  patterns: Patterns,
+  tighter: Patterns,
+  lexicon: Lexicon,
+) {
+  require patterns.is_as_loose_as(tighter)
+  claim if student.can_read(spelling, tighter, lexicon) {
+    student.can_read(spelling, patterns, lexicon)
+  }
+
+  prove every reading: Reading {
+    if reading.accounts_for(spelling, tighter, lexicon) and reading.is_taught(student.taught) {
+      student.can_decode(spelling, patterns, lexicon)
+    }
+  } by {
+    context = Context.of(reading.breakdown.base, spelling)
+    loosening_keeps_an_alignment(reading.alignment, tighter, patterns, context, student.taught)
+    looser = Reading { ..reading, alignment: reading.alignment.loosened(patterns) }
+    prove looser.accounts_for(spelling, patterns, lexicon) and looser.is_taught(student.taught)
+  }
+}
