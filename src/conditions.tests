@@ -104,3 +104,27 @@ test "a malformed choice is refused" {
   )
   expect parsed(text) fails BadLine { number: 7, problem: :bad_choice(_) }
 }
+
+const fragments = [
+  "before ", "after ", "not ", ",", " ", "[", "]", "[start]", "[end]", "[vowel]", "é", "'", "-",
+]
+
+test "any conditions are refused, or can be tried anywhere in a word" (
+  picks: List<u8>,
+  text: Text,
+) {
+  drawn = picks.map(pick => fragments[Int(pick) % fragments.size]).join("")
+  found = parsed(each("before ", "not after ") + each(drawn[..], text[..])) catch bad {
+    expect bad.number == 7
+    return
+  }
+
+  expect found.all(condition => condition.choices.size > 0)
+  context = Context.of("ée'", "é-e's")
+  for to in 1..=4 {
+    for from in 0..to {
+      opposite = found.map(each => Frozen.of(Condition { ..each, is_negated: not each.is_negated }))
+      expect not (all_hold(found, context, from, to) and all_hold(opposite, context, from, to))
+    }
+  }
+}
