@@ -307,6 +307,4 @@ proof fn loosening_keeps_a_piece(
   claim is_made_from(looser, loose) and looser.is_taught(taught)
   claim misplaced_in(looser, context, at).is_empty()
   claim letters_of(looser) == letters_of(piece) and sounds_of(looser) == sounds_of(piece)
-
-  unfold loosened(piece, loose)
 }
