@@ -1,8 +1,7 @@
 # Notes
 
 ## Open questions about the spec
-- **Is an apostrophe beside a hyphen at a word's end?** It's taken to be inside the joined word, where it needs a pattern too. So the o of "jack-o'-lantern" is before `'[end]`, and not before `[end]`.
-- **Which side of a hyphen does a dropped e go back on?** A base keeps the word's marks in the same places, as it does when it's looked up. So conditions see "rac-e" in a listed "rac-ing", and its c isn't before e.
+None.
 
 ## Rules that must always hold
 1. A word is called decodable exactly when patterns that my student was taught account for every one of its letters and sounds, each standing where its conditions allow.
@@ -30,6 +29,8 @@
 - An accented letter is neither a `[vowel]` nor a `[consonant]`.
 - A pattern's own letters may still lie on both sides of a hyphen or a period. Only its conditions stop there.
 - Conditions ignore an apostrophe at a base's end, as they do at a word's.
+- An apostrophe beside a hyphen is inside the joined word, where it needs a pattern too. So the o of "jack-o'-lantern" is before `'[end]`, and not before `[end]`.
+- A base keeps the word's marks in the same places. So conditions see "rac-e" in a listed "rac-ing", and its c isn't before e.
 - A word is out of place only if none of its pronunciations has a reading whose conditions hold, taught or not, and it isn't known by sight. A split pattern and the one in its gap count as two patterns.
 - Case is ignored, and curly apostrophes and stand-ins such as ´ count as straight ones. A numeral is a word, so it's unknown unless it's listed, and a comma or a colon parts two, as in 1,000.
 - A character that stands for a lost letter, such as U+FFFD or a PDF's private ligature, stays in its word, which is then unknown.
