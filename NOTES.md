@@ -16,6 +16,8 @@ None.
 10. Adding a condition to a line never makes a word readable, and adding a line never makes one unreadable.
 11. A course with no conditions gets the answers that it got before there were any, about as fast.
 12. An ending comes off only if I've listed a word with the base's own letters and sounds.
+13. The words to preview gain as many running words as is said, and reach the band that's said. No other choice of up to N words gains more.
+14. The rest of the report is the same with `--preview` as without it.
 
 ## Other rules
 - A sight word that's missing from the pronunciation list is unknown until it's added.
@@ -45,4 +47,5 @@ None.
 - A name counts at the first lesson that has it, and a name in no lesson comes after every lesson. Among readings that open equally soon, any may give the obstacles.
 - A word is listed under each of its obstacles, so their counts overlap.
 - Each lesson is tried by itself on top of what's been taught, without the lessons before it. The earliest wins a tie.
+- An unknown word is never picked to preview, since knowing it by sight wouldn't make it readable. So a passage that isn't ready may have no word to preview.
 - A course's file can't be a link to one outside its folder.
