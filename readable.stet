@@ -14,6 +14,7 @@ import ./src/next_lesson
 import ./src/passage
 import ./src/patterns
 import ./src/piece
+import ./src/preview
 import ./src/reading
 import ./src/report
 import ./src/source
@@ -45,6 +46,8 @@ pub type Finding = assessment.Finding
 pub type Verdict = decoding.Verdict
 pub type Obstacle = assessment.Obstacle
 pub type Suggestion = next_lesson.Suggestion
+pub type Preview = preview.Preview
+pub type PreviewLimit = preview.PreviewLimit
 
 // How one word is read.
 pub type Reading = reading.Reading
@@ -77,6 +80,11 @@ pub fn taught(sequence: [Lesson], through: Int, also: [Int] = []) -> Set<Text> f
 // Bands the passage, lists its obstacles and names the lesson that would unlock the most words.
 pub fn assess(text: Passage, student: Student, sequence: [Lesson]) -> Assessment {
   assessment.assess(text, student, sequence)
+}
+
+// Picks up to `limit` words that would gain the most running words, if they were known by sight.
+pub fn words_to_preview(found: Assessment, limit: PreviewLimit) -> Preview {
+  preview.choose(found, limit)
 }
 
 // Writes an assessment out for the tutor.
