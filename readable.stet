@@ -87,8 +87,10 @@ pub fn words_to_preview(found: Assessment, limit: PreviewLimit) -> Preview {
   preview.choose(found, limit)
 }
 
-// Writes an assessment out for the tutor.
-pub fn describe(found: Assessment) -> Text { report.of_passage(found) }
+// Writes an assessment out for the tutor, with a section for any preview that was picked from it.
+pub fn describe(found: Assessment, picked: Preview? = none) -> Text {
+  report.of_passage(found, picked)
+}
 
 // Shows how each word's letters line up with its sounds.
 pub fn explain(found: Assessment) -> Text { explanation.of_words(found.findings) }

@@ -2,7 +2,9 @@
 import cli
 import io
 import system
-import ../readable { BadLine, Lexicon, NoSuchLesson, NoWords, Passage, Patterns, Student }
+import ../readable {
+  BadLine, Lexicon, NoSuchLesson, NoWords, Passage, Patterns, PreviewLimit, Student,
+}
 
 // Judges whether a student can sound out a passage with the patterns taught so far.
 data Options {
@@ -11,6 +13,7 @@ data Options {
   through: Int,           // lessons 1 to N have been taught
   also: List<Int>,        // a later lesson that has been taught too
   sight: List<cli.File>,  // words that the student knows by sight
+  preview: WordCount?,    // also pick up to N words to teach by sight before reading
   explain: Bool,          // also show how each word's letters and sounds line up
 }
 
@@ -19,6 +22,23 @@ Options is cli.Cli {
   course as "--course FOLDER"
   through as "--through N"
   also as "--also N"
+  preview as "--preview N"
+}
+
+// A whole number from 1 up. One that's too large to hold is still more words than any passage has.
+data WordCount { limit: PreviewLimit }
+
+WordCount is Shown {
+  fn text(self) -> Text { "{@limit}" }
+}
+
+WordCount is FromText {
+  misfit = "has to be a whole number from 1 up"
+
+  fn read(text: Str) -> WordCount? {
+    number = try text.trim_prefix("+").bytes.parse_size_clamped()
+    WordCount { limit: try PreviewLimit.of(number) }
+  }
 }
 
 data BadFile { name: Text, line: BadLine }
@@ -46,7 +66,8 @@ fn run(options: Options) -> Text {
 
   passage = Passage.new(read_passage(options.passage?.path()), patterns, lexicon)
   assessment = readable.assess(passage, student, sequence)
-  summary = readable.describe(assessment)
+  picked = options.preview.map(asked => readable.words_to_preview(assessment, asked.limit))
+  summary = readable.describe(assessment, picked)
   if options.explain { "{summary}\n{readable.explain(assessment)}" } else { summary }
 }
 

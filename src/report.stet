@@ -4,13 +4,15 @@ import unicode
 import unicode/wrapping
 import ./assessment { Assessment, Finding, Obstacle }
 import ./decoding { Verdict }
+import ./preview { Preview }
 
 const line_width = 80
 
-pub fn of_passage(assessment: Assessment) -> Text {
+pub fn of_passage(assessment: Assessment, picked: Preview? = none) -> Text {
   sections: List<Text> = [
     summary(assessment),
     advice(assessment),
+    if picked is some(chosen) { preview_section(chosen, assessment) } else { "" },
     assessment.obstacles.map(obstacle_section).join(""),
     word_section(
       "Irregular, since no patterns fit",
@@ -61,6 +63,17 @@ fn advice(assessment: Assessment) -> Text {
   gain = best.gain.with_noun("word")
   reached = percent(assessment.readable_count + best.gain, assessment.word_count)
   section("Best next: {lesson} unlocks {gain}, to reach {reached}", best.words)
+}
+
+fn preview_section(picked: Preview, assessment: Assessment) -> Text {
+  if picked.words.is_empty() { return "No word to preview.\n" }
+
+  gain = picked.gain.with_noun("word")
+  reached = percent(assessment.readable_count + picked.gain, assessment.word_count)
+  word_section(
+    "Preview these to gain {gain}, and reach {reached} ({picked.band.name})",
+    picked.words,
+  )
 }
 
 fn obstacle_section(obstacle: Obstacle) -> Text {

@@ -41,3 +41,15 @@ test "one hard word in a thousand isn't rounded away" {
   expect text.contains("999 of 1,000 words (99%)")
   expect text.contains("No one lesson would unlock a word.")
 }
+
+test "a long preview is wrapped and counted like any other list" {
+  words = "tip it mash ship tape tax the tapped mashed "
+  found = assessed(words.repeat(1000) + "Pam", through: 1)
+  expect of_passage(found, preview.choose(found, 9)).contains("""
+
+    Preview these to gain 9,000 words, and reach 99% (independent)
+      tip×1000, it×1000, mash×1000, ship×1000, tape×1000, tax×1000, the×1000,
+      tapped×1000, mashed×1000
+
+    """)
+}
