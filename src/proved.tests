@@ -4,6 +4,7 @@ import random
 import ./assessment { Assessment }
 import ./explanation
 import ./model { Course, all_names }
+import ./preview
 import ./report
 
 data Case { course: Course, taught: List<Text>, sight: List<Text>, story: List<Text> }
@@ -195,4 +196,56 @@ test "a new condition makes no word readable, and a new line makes none unreadab
   // The changed lines come first, and the old ones are alternatives to them.
   tighter.course.rules += case.course.rules
   expect tighter.readable_words() == readable
+}
+
+fn Case.can_read(self, word: Str) -> Bool { @verdict(word) is "decodable" | "known by sight" }
+
+fn Case.gain_of(self, word: Str) -> Int {
+  later = Case { ..self, sight: @sight + [word] }
+  if later.can_read(word) and not @can_read(word) { @story.count(each => each == word) } else { 0 }
+}
+
+// Tries each word among the sight words, and then picks the best that's left, one at a time.
+fn Case.previewed(self, limit: Int) -> List<Text> {
+  var gains = Set.of(@story).map(word => (word, @gain_of(word))), picked = List<Text>()
+  while picked.size < limit {
+    most = gains.map(((_, gain)) => gain).max() else break
+    at = gains.find_where(((_, gain)) => gain == most and gain > 0) else break
+    picked.push(gains.remove(at).0)
+  }
+
+  picked
+}
+
+type SmallLimit = Int where 1 <= it <= 40
+
+test "the words to preview agree with the model" (seed: u64, limit: SmallLimit) {
+  case = Case.new(seed)
+  expect preview.choose(case.assessed(), limit).words.map(word => word.spelling)
+    == case.previewed(limit)
+}
+
+test "a preview adds one section, which tells what its words would do as sight words" (
+  seed: u64,
+  limit: SmallLimit,
+) {
+  case = Case.new(seed)
+  found = case.assessed()
+  var sections = report.of_passage(found, preview.choose(found, limit))
+    .split_text("\n\n")
+    .map(text => "{text.trim_end()}")
+  added = sections.remove(if found.band is :ready { 1 } else { 2 })
+  expect sections.join("\n\n") + "\n" == report.of_passage(found)
+
+  (heading, some(items)) = added.cut('\n') else {
+    expect added == "No word to preview."
+    expect Case { ..case, sight: case.story }.assessed().readable_count == found.readable_count
+    return
+  }
+
+  picked = items.words().map(item => "{item.trim_suffix(",").cut_text("×").0}")
+  later = Case { ..case, sight: case.sight + picked }.assessed()
+  gain = (later.readable_count - found.readable_count).with_noun("word")
+  share = later.readable_count * 100 / later.word_count
+  expect heading == "Preview these to gain {gain}, and reach {share}% ({later.band.name})"
 }
