@@ -42,6 +42,15 @@ Check these, since each has another pronunciation that isn't decodable
 
 `--also 7` adds a lesson that was taught out of order. `--explain` shows each word's alignment, such as `b=B  a_e=EY  k=K  (drop-e)  -ed=T` for "baked". With no file, the passage is read from standard input.
 
+`--preview N` picks up to N words to teach by sight before reading: those that would gain the most running words, with no further lesson. N is a whole number from 1 up. With `--preview 2`, the report above has one more section, after the best next lesson:
+
+```text
+Preview these to gain 5 words, and reach 81% (frustration)
+  cake×3, jake×2
+```
+
+The percentage and the band are what the passage would then get. The largest gain comes first, and a tie goes to the word that comes first in the passage. It picks fewer than N if no more would help, and with none it says `No word to preview.` An unknown word is never picked, since it stays unknown until it's in the pronunciation list.
+
 A blocked word's obstacles and alignment come from a reading that the lessons open soonest, when they're taught in order. The best next lesson is tried by itself, so it may be a later one.
 
 | Band | Running words that are decodable or known by sight |
@@ -115,8 +124,14 @@ fn main() {
   found = readable.assess(Passage.new("The cake!", patterns, lexicon), student, sequence)
   Console.print("{found.readable_count} of {found.word_count}")  // 1 of 2
   if found.suggestion is some(best) { Console.print(best.lesson.title) }  // Magic e
+
+  picked = readable.words_to_preview(found, limit: 3)
+  for word in picked.words { Console.print(word.spelling) }  // cake
+  Console.print("{picked.gain} more, {picked.band.name}")    // 1 more, ready
 }
 ```
+
+`describe(found)` writes the report, and `describe(found, picked)` adds the preview to it. The limit has to be at least 1.
 
 A `Passage` can be assessed for any number of students. For one word, use `Word.new` and `judge`. Unlike a passage, that word has to be in lower case already, and its obstacles are chosen without regard to the lessons.
 

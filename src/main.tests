@@ -486,6 +486,14 @@ test "the preview comes between the best next lesson and the first obstacle" wit
   })
 }
 
+test "the sample story's preview is the one in the README" with scenarios {
+  with_sample(() => {
+    expect judged("", "--through 5 --preview 2 story.txt").stdout.contains(
+      "\nPreview these to gain 5 words, and reach 81% (frustration)\n  cake×3, jake×2\n\n"
+    )
+  })
+}
+
 test "the preview grows with N, until no more words would help" with scenarios {
   with_sample(() => {
     expect judged(cake_story, "--through 5 --preview 3").stdout.contains(

@@ -30,6 +30,13 @@ awk 'BEGIN {
 grep -F 'Readable: 300,000 of 400,000 words (75%)' out
 grep -F 'lesson 12 (Short i) unlocks 100,000 words, to reach 100%' out
 
+# All 5,000 hard words tie. Previewing them adds a section, and changes nothing else.
+"$PROGRAM" --course course --through 11 --preview 400000 book > previewed
+grep -F 'Preview these to gain 100,000 words, and reach 100% (ready)' previewed
+sed '/^Preview/,/^$/d' previewed | diff - out
+sed -n '/^Preview/,/^$/p' previewed | grep -o '[a-z]*×20' > picked
+grep 'i$' book | uniq | sed 's/$/×20/' | diff - picked
+
 # The same book, with conditions on every line. Those on i are too tight for any word.
 awk '{
   print $0, "when not before x y z [vowel][vowel], after [start] [consonant]" \

@@ -19,11 +19,15 @@ fn main() {
   found = readable.assess(Passage.new("The cake!", patterns, lexicon), student, sequence)
   Console.print("{found.readable_count} of {found.word_count}")  // 1 of 2
   if found.suggestion is some(best) { Console.print(best.lesson.title) }  // Magic e
+
+  picked = readable.words_to_preview(found, limit: 3)
+  for word in picked.words { Console.print(word.spelling) }  // cake
+  Console.print("{picked.gain} more, {picked.band.name}")    // 1 more, ready
 }
 END
 
 stet run src/main.stet > out
-printf '1 of 2\nMagic e\n' | diff - out
+printf '1 of 2\nMagic e\ncake\n1 more, ready\n' | diff - out
 
 # A caller can tell a word that only a condition rules out from one that nothing fits.
 cat > src/main.stet <<'END'
