@@ -448,3 +448,10 @@ pub spec fn Student.is_after(self, sequence: [Lesson], earlier: Student) -> Bool
     @taught.has(name) == (earlier.taught.has(name) or any_teaches(sequence, name))
   }
 }
+
+// This is the earlier student, once these words and nothing else have been taught by sight.
+pub spec fn Student.has_previewed(self, choice: [Text], earlier: Student) -> Bool {
+  identical(@taught, earlier.taught) and every spelling: Text {
+    @sight_words.has(spelling) == (earlier.sight_words.has(spelling) or choice.has(spelling))
+  }
+}

@@ -1,6 +1,7 @@
 // The rules that span several of the library's calls, from a text to its assessment. They're stated
 // of the text's running words and of `Student.can_read`, and not of the routes that the code kept.
 import ./assessment { assess }
+import ./band { Band }
 import ./decoding {
   Student, new_conditions_gain_no_word, new_patterns_lose_no_word, routes_decide_readability,
   unlocking_takes_every_need,
@@ -9,6 +10,7 @@ import ./lessons { Lesson }
 import ./lexicon { Lexicon }
 import ./passage { Passage }
 import ./patterns { Patterns }
+import ./preview { PreviewLimit, choose, findings_tell_the_gain }
 import ./words
 
 spec fn readable_in(
@@ -70,6 +72,72 @@ pub proof fn the_named_lesson_unlocks_what_it_says(
       and found.suggestion is some(best) {
     readable_in(spellings, student.after(best.lesson.teaches), patterns, lexicon)
       == found.readable_count + best.gain
+  }
+}
+
+pub proof fn the_preview_gains_what_it_says(
+  text: Str,
+  student: Student,
+  later: Student,
+  sequence: [Lesson],
+  limit: PreviewLimit,
+  patterns: Patterns,
+  lexicon: Lexicon,
+) {
+  spec spellings = words.split(text, lexicon)
+
+  claim if Passage.new(text, patterns, lexicon) returns passage
+      and assess(passage, student, sequence) returns found
+      and choose(found, limit) returns picked
+      and later.has_previewed(picked.spellings(), student)
+      and assess(passage, later, sequence) returns redone {
+    readable_in(spellings, later, patterns, lexicon) == found.readable_count + picked.gain
+      and redone.band == picked.band
+  }
+
+  if Passage.new(text, patterns, lexicon) returns passage
+      and assess(passage, student, sequence) returns found
+      and choose(found, limit) returns picked
+      and later.has_previewed(picked.spellings(), student) {
+    findings_tell_the_gain(
+      picked.spellings(),
+      found.findings,
+      passage,
+      spellings,
+      student,
+      later,
+      patterns,
+      lexicon,
+    )
+  }
+}
+
+// The choice may have any words, even ones that are unlisted or aren't in the text.
+pub proof fn no_other_preview_gains_more(
+  text: Str,
+  student: Student,
+  later: Student,
+  sequence: [Lesson],
+  limit: PreviewLimit,
+  choice: List<Text>,
+  patterns: Patterns,
+  lexicon: Lexicon,
+) {
+  spec spellings = words.split(text, lexicon)
+
+  require choice.size <= limit, later.has_previewed(choice, student)
+
+  claim if Passage.new(text, patterns, lexicon) returns passage
+      and assess(passage, student, sequence) returns found
+      and choose(found, limit) returns picked {
+    readable_in(spellings, later, patterns, lexicon) <= found.readable_count + picked.gain
+  }
+
+  if Passage.new(text, patterns, lexicon) returns passage
+      and assess(passage, student, sequence) returns found {
+    findings_tell_the_gain(
+      choice, found.findings, passage, spellings, student, later, patterns, lexicon,
+    )
   }
 }
 
