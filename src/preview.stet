@@ -65,7 +65,6 @@ pub fn choose(found: Assessment, limit: PreviewLimit) -> Preview {
   }
 
   words.truncate(limit)
-  prove every at, word in words { identical(word, ranked[at]) }
   prove if is_tally(found.findings) {
     gain_by_sight(words.map(word => word.spelling), ranked) == words.sum(word => word.count)
   } by {

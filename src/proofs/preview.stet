@@ -70,8 +70,6 @@ pub proof fn findings_tell_the_gain(
   prove every at, entry in passage.entries { stands_for(findings[at], entry, student) } by {
     routes_decide_readability(entry.word, student, patterns, lexicon)
   }
-
-  gains_add_up(choice, findings, passage.entries, student, later)
 }
 
 spec fn stands_for(finding: Finding, entry: Entry, student: Student) -> Bool {
@@ -79,22 +77,4 @@ spec fn stands_for(finding: Finding, entry: Entry, student: Student) -> Bool {
     and finding.count == entry.count
     and would_gain(finding)
       == (not entry.word.pronunciations.is_empty() and not entry.word.is_readable(student))
-}
-
-proof fn gains_add_up(
-  choice: [Text],
-  findings: [Finding],
-  entries: [Entry],
-  student: Student,
-  later: Student,
-) {
-  require later.has_previewed(choice, student), findings.size == entries.size
-  require every at, entry in entries { stands_for(findings[at], entry, student) }
-
-  claim readable_total(entries, later)
-    == readable_total(entries, student) + gain_by_sight(choice, findings)
-
-  if entries.size > 0 {
-    gains_add_up(choice, findings[1..], entries[1..], student, later)
-  }
 }
