@@ -229,7 +229,9 @@ test "a preview adds one section, which tells what its words would do as sight w
   seed: u64,
   limit: SmallLimit,
 ) {
-  case = Case.new(seed)
+  // A made-up story always has a hard word, unless the student knows all of it by sight.
+  drawn = Case.new(seed)
+  case = Case { ..drawn, sight: if each(false, true) { drawn.story } else { drawn.sight } }
   found = case.assessed()
   var sections = report.of_passage(found, preview.choose(found, limit))
     .split_text("\n\n")
