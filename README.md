@@ -138,26 +138,36 @@ A `Passage` can be assessed for any number of students. For one word, use `Word.
 An irregular word's verdict is `:out_of_place(reading)` if only conditions rule it out, and otherwise `:irregular`. `is_irregular()` is true of both. The reading's `alignment.misplaced` has the byte of its base at which each misplaced pattern begins.
 
 ## What's proved, and what's tested
-These are proved of the library's verdicts, assessments and previews, for every course, student and text. src/proved.stet has the rules that span several calls, and src/proofs/ has the lemmas.
-- A word is decodable exactly when the tutor's taught patterns, endings and spelling changes give all of its letters, and all the sounds of one of its listed pronunciations, with each pattern standing where its conditions allow. No reading is overlooked, however many endings or pronunciations the word has.
-- A word is irregular only if it has no such reading, even with every pattern taught. It's then out of place exactly when it has one that ignores conditions. The reading that's given has the fewest misplaced patterns of any, and names just those.
-- An ending is only added to a base that's listed. The listed word has the base's sounds and its own letters, apart from hyphens, periods and an opening apostrophe. Doubling takes a final consonant and drop-e a final e, both before a vowel or y, and y-to-i takes a final y.
-- A word, in the form that it was found in, is unknown exactly when the pronunciation list lacks it. The readable words are exactly the decodable ones and the student's listed sight words.
-- Teaching more patterns or sight words never lowers the count of readable words. Nor does adding patterns to the course, in any order, whether or not they're taught. Adding conditions to its lines never makes a word readable.
-- The named lesson unlocks as many words as it says, and no lesson unlocks more, by any reading. If none is named, none unlocks any.
-- Once the words to preview are known by sight, the passage gains as many running words as the preview says, and gets the band that it says. No other choice of up to N words gains more. The words are all different, each of them helps, and the largest gain comes first. There are fewer than N only if no other word would help.
-- Each word that was found in the text is counted once, and the band follows its cutoffs with no rounding.
-- Teaching the obstacles that a blocked word is listed under makes it readable, and teaching just some of them doesn't make it decodable. Each is untaught, and is used by the reading that's given for the word. An obstacle's count and first lesson are right, and the largest count comes first.
-- As the lessons are taught in order, a blocked word becomes readable at the very lesson that finishes its obstacles. So an obstacle is in no lesson only if all the lessons together leave the word blocked.
+These are proved of the library's answers, for every course, student and passage. A *reading* is one way to match all of a word's letters to all the sounds of one of its listed pronunciations, using the tutor's patterns, endings and spelling changes.
 
-The proofs begin once the files are parsed and the text is split into words, and they end at the `Assessment` and the `Preview`. These are only tested:
-- Reading the files and their conditions, looking a word up in the list, finding and normalizing the passage's words, telling a word's letters from its marks, as in "yo-yo", finding the places at which those marks stop a condition, and choosing where a listed base may have marks.
-- That a joined sight word never counts for its parts.
-- Which reading is chosen among those that open equally soon. Another may have fewer obstacles.
+Of each word:
+- It's decodable exactly when it has a reading in which everything has been taught, and each pattern stands where its conditions allow.
+- It's irregular only if it would have no such reading with everything taught. It's then out of place exactly when conditions are all that's in the way. The reading that's given has the fewest misplaced patterns, and marks just those.
+- An ending comes off only if the base is listed, with the base's own sounds and letters. Hyphens, periods and an opening apostrophe may differ.
+- Before an ending, only a final consonant is doubled, only a final e is dropped, and only a final y becomes i. The first two need an ending that begins with a vowel or y.
+- It's unknown exactly when the pronunciation list lacks it. It's readable exactly when it's decodable, or is both listed and known by sight.
+
+Of the passage:
+- Each word is counted once, and the band follows its cutoffs with no rounding.
+- Teaching more patterns or sight words never lowers the count of readable words. Nor does adding patterns to the course, taught or not. Adding conditions never makes a word readable.
+- The best next lesson unlocks as many words as it says, and no other single lesson unlocks more. If none is named, no single lesson unlocks any.
+- Once the words to preview are known by sight, the passage gains as many running words as the preview says, and gets the band that it says. No other choice of up to N words gains more.
+- The words to preview are all different, each of them helps, and the largest gain comes first. There are fewer than N only if no other word would help.
+
+Of the obstacles:
+- Teaching all of a blocked word's obstacles makes it readable, and teaching just some of them doesn't make it decodable. Each is untaught, and is used by the reading that's given for the word.
+- As the lessons are taught in order, a blocked word becomes readable at the very lesson that finishes its obstacles. So an obstacle is in no lesson only if all the lessons together leave the word blocked.
+- Each obstacle's count and first lesson are right, and the largest count comes first.
+
+**The proofs take the course and the words as they were read.** If a file is misread, or the text is split into the wrong words, the band can be wrong, even too easy. REVIEWS.md has the known cases. These are only tested:
+- Reading the files, and looking a word up in the pronunciation list.
+- Finding the words in a passage or a sight file, and that a joined sight word never counts for its parts.
+- What a word's hyphens, periods and apostrophes do: which need no pattern, where they stop a condition, and whether a base that's listed with them is found. If it's missed, a decodable word may be called irregular.
+- Which reading gives a word's obstacles, when the lessons open several equally soon. Another may have fewer.
 - Breaking ties among lessons, obstacles or words to preview, listing the words that a lesson unlocks, and flagging second pronunciations.
-- That `--preview` leaves the rest of the report as it was.
-- The printed report and the command, including a book of 400,000 words against a list of 140,000.
+- The printed report, its percentages, and that `--preview` leaves the rest of it as it was.
+- The command, including a book of 400,000 words against a list of 140,000.
 
 Besides examples, made-up courses, with conditions and without, are run from their files to the printed report, and compared with a plain model that shares no code with the library (src/model.tests). The aligner is also compared with a brute-force model on every short word of a small language.
 
-The proofs are about calls that return, and say nothing of time or memory. Indexes and arithmetic that aren't proved safe are checked at run time.
+The proofs are about calls that return, and say nothing of time or memory. Indexes and arithmetic that aren't proved safe are checked at run time. src/proved.stet has the rules that span several calls, and src/proofs/ has the lemmas.
