@@ -561,3 +561,51 @@ test "there's no report unless N is a whole number from 1 up" with scenarios {
       == refusal(2, "--preview has to be a whole number from 1 up (see --help)")
   })
 }
+
+fn with_listed(lines: Str, scene: fn()) {
+  with_sample(() => {
+    add_lines("course/pronunciations.txt", lines)
+    scene()
+  })
+}
+
+fn frustration(readable: Int, total: Int) -> Text {
+  "Band: frustration (too hard for now)\nReadable: {readable} of {total.with_noun("word")} "
+}
+
+fn ready(total: Int) -> Text {
+  "Band: ready (every word can be read)\nReadable: {total} of {total.with_noun("word")} "
+}
+
+const unknown_heading = "Unknown, since the pronunciation list lacks them"
+const leg_and_end = "leg L EH1 G\nend EH1 N D"
+
+test "a word that's wrapped at a line's end is judged whole, listed or not" with scenarios {
+  passage = "His big leg{each("-\n", "\u{ad}\n", "- \r\n ")}end."
+  with_listed(leg_and_end, () => {
+    unlisted = explained(passage, through: 4)
+    expect unlisted.starts_with(frustration(2, 3))
+    expect unlisted.contains("{unknown_heading}\n  legend\n")
+
+    add_lines("course/pronunciations.txt", "legend L EH1 JH AH0 N D")
+    listed = explained(passage, through: 4)
+    expect listed.starts_with(frustration(2, 3))
+    expect listed.contains("Irregular, since no patterns fit\n  legend\n")
+  })
+}
+
+test "a dash, a loose hyphen or a blank line wraps no word" with scenarios {
+  passage = each("leg--\nend", "leg -\nend", "leg-\n\nend")
+  with_listed("{leg_and_end}\nlegend L EH1 JH AH0 N D", () => {
+    expect explained(passage, through: 4).starts_with(ready(2))
+  })
+}
+
+test "a joined sight word that's wrapped at its hyphen doesn't count for its parts" with scenarios {
+  with_listed("hot HH AA1 T\nhot-dog HH AA1 T D AO1 G", () => {
+    text = explained("hot-\ndog dog", through: 0, sight: "hot-\ndog")
+    expect text.starts_with(frustration(1, 2))
+    expect text.lines().last_items(2)
+      == ["hot-dog  known by sight", "dog      needs d short-o g  d=D  o=AO  g=G"]
+  })
+}
