@@ -131,3 +131,124 @@ test "a joined sight word stands for no word but itself" (word: Joined, unlisted
   expect parse_list(file, listing("{parts_except(unlisted)} {whole}")) == names("the {whole} said")
   expect parse_list(file, listing(parts_except(unlisted))) == names("the said")
 }
+
+table Hyphen   | mark: Str {
+  plain        | "-"
+  soft         | "\u{ad}"
+  typeset      | "\u{2010}"
+  non_breaking | "\u{2011}"
+  full_width   | "－"
+}
+
+table Padding | text: Str {
+  nothing     | ""
+  space       | " "
+  several     | "\t\u{a0} "
+  invisible   | "\u{200b} \u{feff}"
+}
+
+table LineBreak | text: Str {
+  line_feed     | "\n"
+  windows       | "\r\n"
+  bare_return   | "\r"
+  vertical_tab  | "\u{b}"
+  page          | "\u{c}"
+  next_line     | "\u{85}"
+  line          | "\u{2028}"
+  paragraph     | "\u{2029}"
+}
+
+data Wrap { hyphen: Hyphen, before: Padding, line_break: LineBreak, after: Padding }
+
+fn Wrap.text(self) -> Text { @hyphen.mark + @before.text + @line_break.text + @after.text }
+
+// Each is written with a | wherever a printer might wrap it.
+table Wrappable | written: Str {
+  plain         | "L|e|g|e|n|d"
+  unlisted      | "h|o|t|l|e|g"
+  joined        | "h|o|t-d|o|g"
+  dotted        | "U.S.-m|a|d|e"
+  shortened     | "M|r."
+  contraction   | "D|O|N’|T"
+  clipped       | "’c|a|u|s|e"
+  accented      | "e\u{301}|t|é"
+  ligature      | "ﬁ|s|h"
+  soft_hyphen   | "l|e|g\u{ad}|e|n|d"
+  greek         | "Σ|Ο|Σ|Ο|Σ"
+  symbol        | "R|&|B"
+  damaged       | "l|e|g|\u{fffd}|e|n|d"
+}
+
+test "wrapping words between their letters changes no word of a passage or a list" (
+  parts: List<(Wrappable, u8, u8)>,
+  wrap: Wrap,
+) {
+  marks = separators.char_list()
+  var straight = "", wrapped = ""
+  for (word, mark, places) in parts {
+    for at, piece in word.written.split('|').list() {
+      if at > 0 and (Int(places) >> (at - 1)) % 2 == 1 { wrapped.add(wrap.text()) }
+      straight.add(piece)
+      wrapped.add(piece)
+    }
+
+    straight.push_char(marks[Int(mark) % marks.size])
+    wrapped.push_char(marks[Int(mark) % marks.size])
+  }
+
+  listed = listing("leg end legend hot dog hot-dog u.s. u.s.-made mr. don't 'cause")
+  expect split(wrapped, listed) == split(straight, listed)
+  expect parse_list(wrapped, listed) == parse_list(straight, listed)
+}
+
+// What stands between two parts of a word, in the pronunciation list and on the page.
+table Joint      | listed: Str | is_wrapped: Bool {
+  nothing        | ""          | false
+  hyphen         | "-"         | false
+  period         | "."         | false
+  wrap           | ""          | true
+  wrap_at_hyphen | "-"         | true
+}
+
+test "a wrapped word keeps just the hyphens that the whole word is listed with" (
+  first: Part,
+  rest: List<(Joint, Part)>,
+  wrap: Wrap,
+) {
+  var whole = "{first.name}", wrapped = "{first.name}", dropped = "{first.name}"
+  for (joint, part) in rest {
+    whole.add(joint.listed + part.name)
+    wrapped.add((if joint.is_wrapped { wrap.text() } else { "{joint.listed}" }) + part.name)
+    dropped.add((if joint.is_wrapped { "" } else { joint.listed }) + part.name)
+  }
+
+  frame = each("_", "‘_.’", "--_--", "a.m.-_")
+  for listed in ["", whole, "{dropped} {whole}"] {
+    is_kept = not listed.is_empty() and wrap.hyphen is not :soft
+    straight = frame.replace("_", if is_kept { whole } else { dropped })
+    lexicon = listing("a hot dog a.m. {listed}")
+    expect split(frame.replace("_", wrapped), lexicon) == split(straight, lexicon)
+    expect parse_list(frame.replace("_", wrapped), lexicon) == parse_list(straight, lexicon)
+  }
+}
+
+test "any other line break parts words as a space does" (wrap: Wrap) {
+  (hyphen, gap) = (wrap.hyphen.mark, wrap.before.text + wrap.line_break.text + wrap.after.text)
+  text = each<Text>(
+    "leg_end",
+    "leg--_end",
+    "leg—_end",
+    "leg {hyphen}_end",
+    "leg.{hyphen}_end",
+    "leg2{hyphen}_end",
+    "leg{hyphen}_2end",
+    "leg{hyphen}_-end",
+    "leg{hyphen}_‘end’",
+    "leg{hyphen}_ _end",
+    "leg{hyphen}_",
+    "{hyphen}_end",
+  )
+  listed = listing("leg end legend leg-end")
+  expect split(text.replace("_", gap), listed) == split(text.replace("_", " "), listed)
+  expect parse_list(text.replace("_", gap), listed) == parse_list(text.replace("_", " "), listed)
+}
