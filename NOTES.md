@@ -1,7 +1,7 @@
 # Notes
 
 ## Open questions about the spec
-None.
+- Is an apostrophe beside a wrap a letter? One between a letter and the hyphen is taken for one, so "jack-o'-" and "lantern" are wrapped. One that begins the next line is taken for an opening quote, so "rock-" and "'n'-roll" aren't.
 
 ## Rules that must always hold
 1. A word is called decodable exactly when patterns that my student was taught account for every one of its letters and sounds, each standing where its conditions allow.
@@ -14,10 +14,11 @@ None.
 8. Giving one more sight file never lowers the count of readable words.
 9. Teaching my lessons in order, I finish a word's listed obstacles at the very lesson that first makes it decodable. An obstacle is in no lesson only if all my lessons together leave the word undecodable.
 10. Adding a condition to a line never makes a word readable, and adding a line never makes one unreadable.
-11. A course with no conditions gets the answers that it got before there were any, about as fast.
+11. A course with no conditions gets the answers that it would get if there were no such thing, about as fast.
 12. An ending comes off only if I've listed a word with the base's own letters and sounds.
 13. The words to preview gain as many running words as is said, and reach the band that's said. No other choice of up to N words gains more.
 14. The rest of the report is the same with `--preview` as without it.
+15. Wrapping a word between two of its letters changes no answer, unless I've also listed it with that hyphen.
 
 ## Other rules
 - A sight word that's missing from the pronunciation list is unknown until it's added.
@@ -26,6 +27,9 @@ None.
 - Every count is of running words, so repeats count.
 - & @ % ‰ ° §, currency signs and mathematical signs count as letters, so "&" and "$5" are words, and are unknown unless they're listed. Emoji and # * / < > | ~ are passed over.
 - A listed joined word isn't found inside a longer one. So an unlisted "big-T-shirt" is big, t and shirt, even if "t-shirt" is listed.
+- At a wrap, a lost letter and a sign such as & are letters, and a digit isn't. Invisible characters are passed over, even a soft hyphen beside the hyphen. A page break ends a line, so one that follows a line break leaves a blank line.
+- In a sight file, comments come off before wraps are looked for, so a hyphen that ends a comment wraps nothing.
+- If a word is wrapped twice or more, and is listed with several choices of those hyphens, the one with the most wins, and then the one that's listed first.
 - The words of a condition, and those in brackets, are in lower case, as `silent` is. A line's conditions begin at the first `when` after its spelling, so a pattern may be named or spelled "when". Without that word, the rest of the line is sounds.
 - A choice can't be `when`, `not`, `before` or `after` in capitals either.
 - An accented letter is neither a `[vowel]` nor a `[consonant]`.

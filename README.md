@@ -108,6 +108,13 @@ A word that only conditions rule out counts as irregular, but is listed under "I
 
 **A joined word,** such as "T-shirt" or "a.m.", is one word whenever pronunciations.txt has it with those hyphens or periods. Otherwise a passage has its parts as separate words, and among the sight words it counts for nothing. Marks at a word's ends are kept only if the list lacks the word without them. So where "in" and "cause" are listed, "in." and "'cause" are taken for those, in a passage and among the sight words.
 
+**A wrapped word** is read as if it were on one line, in a passage and among the sight words. A word is wrapped where a line ends in a letter and one hyphen or soft hyphen, and the very next line begins with a letter. Spaces around the break don't matter. The hyphen stays if pronunciations.txt has the whole word with it, and is otherwise dropped, even if that leaves an unknown word. A soft hyphen is always dropped.
+
+The text can't always tell which word was meant, so this can still be wrong:
+- With both listed, a "resent" that's wrapped after "re" is taken for "re-sent", which may be easier.
+- An unlisted "big-dog" that's wrapped at its hyphen is the unknown word "bigdog". If the closed-up word is listed, it's taken for that, even among the sight words. A single hyphen that's typed for a dash joins two words in the same way.
+- A word is still judged as two if a blank line or a page number comes between its halves, or the second begins with an apostrophe, or the copy has lost the line break, as in "leg- end". The passage can then look too easy.
+
 ## The library
 readable.stet has all that a caller can use, and the library reads no files. Add it to a program with `stet add DIR tutor/readable`, where DIR is this folder.
 
@@ -161,7 +168,7 @@ Of the obstacles:
 
 **The proofs take the course and the words as they were read.** If a file is misread, or the text is split into the wrong words, the band can be wrong, even too easy. REVIEWS.md has the known cases. These are only tested:
 - Reading the files, and looking a word up in the pronunciation list.
-- Finding the words in a passage or a sight file, and that a joined sight word never counts for its parts.
+- Finding the words in a passage or a sight file, wrapped or not, and that a joined sight word never counts for its parts.
 - What a word's hyphens, periods and apostrophes do: which need no pattern, where they stop a condition, and whether a base that's listed with them is found. If it's missed, a decodable word may be called irregular.
 - Which reading gives a word's obstacles, when the lessons open several equally soon. Another may have fewer.
 - Breaking ties among lessons, obstacles or words to preview, listing the words that a lesson unlocks, and flagging second pronunciations.

@@ -4,12 +4,15 @@ import ./sound { Sound }
 import ./source
 import ./words
 
-pub type Lexicon { by_spelling: Map<Text, List<List<Sound>>> }
+pub type Lexicon {
+  by_spelling: Map<Text, List<List<Sound>>>,
+  hyphenated: Map<Text, List<Text>>,  // The spellings with hyphens, by how they look without.
+}
 
 // Reads lines such as "cake K EY1 K". The CMU Pronouncing Dictionary's ";;;" comments, and its
 // "read(2)" for a second pronunciation, are accepted too.
 pub fn Lexicon.parse(file: Str) -> Lexicon fails source.BadLine {
-  var by_spelling = Map<Text, List<List<Sound>>>()
+  var by_spelling = Map<Text, List<List<Sound>>>(), hyphenated = Map<Text, List<Text>>()
   for line in source.lines(file) {
     if line.text.starts_with(";;;") { continue }
     fields = unicode.words(line.text)
@@ -17,9 +20,12 @@ pub fn Lexicon.parse(file: Str) -> Lexicon fails source.BadLine {
 
     spelling = words.normalize(without_number(headword))
     by_spelling.get_or_insert(spelling, []).push_unique(fields[1..].map(sound.parse))
+    if spelling.has('-') {
+      hyphenated.get_or_insert(spelling.replace("-", ""), []).push(spelling)
+    }
   }
 
-  Lexicon { by_spelling }
+  Lexicon { by_spelling, hyphenated }
 }
 
 fn without_number(headword: Str) -> Str {
@@ -39,4 +45,11 @@ pub fn Lexicon.pronunciations(self, spelling: Str) -> [List<Sound>] {
   from self
 
   @by_spelling.get(spelling) else []
+}
+
+// Returns the listed spellings that have a hyphen, and that are this one apart from hyphens.
+pub fn Lexicon.hyphenations(self, spelling: Str) -> [Text] {
+  from self
+
+  @hyphenated.get(spelling.replace("-", "")) else []
 }

@@ -39,14 +39,19 @@ pub fn Line.error(self, take problem: Problem) -> BadLine { BadLine { number: @n
 // Returns the lines that have something in them, without the comments, which begin with #.
 pub fn lines(file: Str) -> List<Line> {
   var found = List<Line>()
-  for index, line in file.lines().flat_map(row => unicode.split_where(row, is_line_break)) {
-    (before_comment, _) = line.cut('#')
-    text = unicode.trim(before_comment)
+  for index, line in all_lines(file) {
+    text = unicode.trim(without_comment(line))
     if not text.is_empty() { found.push(Line { number: index + 1, text }) }
   }
 
   found
 }
+
+pub fn all_lines(text: Str) -> List<Str> {
+  text.lines().flat_map(row => unicode.split_where(row, is_line_break))
+}
+
+pub fn without_comment(line: Str) -> Str { line.cut('#').0 }
 
 // These are the ones that `Str.lines` leaves in a line.
 fn is_line_break(c: Char) -> Bool {

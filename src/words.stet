@@ -1,11 +1,15 @@
 // Finds the words in a text, and puts them in the one form in which spellings are compared.
+part wraps
+
 import unicode
 import ./lexicon { Lexicon }
 import ./source
 
 // Returns the text in lower case, with plain apostrophes and hyphens, ligatures written out, and
 // nothing invisible, such as the soft hyphens that come with text from a web page.
-pub fn normalize(text: Str) -> Text {
+pub fn normalize(text: Str) -> Text { unicode.lower(plain_form(text)) }
+
+fn plain_form(text: Str) -> Text {
   var visible = ""
   for c in text.chars {
     if c is '’' | '‘' | '‛' | 'ʼ' | '´' | '`' | '′' {
@@ -14,19 +18,19 @@ pub fn normalize(text: Str) -> Text {
       visible.push('-')
     } else if c is '™' | '℠' {
       visible.push(' ')  // NFKC would spell these out as letters.
-    } else if not unicode.is_default_ignorable(c) {
+    } else if not is_invisible(c) {
       visible.push_char(c)
     }
   }
 
-  unicode.lower(unicode.nfkc(visible))
+  unicode.nfkc(visible)
 }
 
 // Returns the text's words in order, normalized. Parts that are joined by hyphens or periods are
 // one word if they're listed that way, such as yo-yo or a.m., and otherwise each is a word.
 pub fn split(text: Str, lexicon: Lexicon) -> List<Text> {
   var found = List<Text>()
-  for_each_run(text, run => {
+  for_each_run(source.all_lines(text), run => {
     if one_word(run, lexicon) is some(word) {
       found.push(word)
     } else {
@@ -41,11 +45,9 @@ pub fn split(text: Str, lexicon: Lexicon) -> List<Text> {
 // stands for its parts, since knowing T-shirt isn't knowing shirt.
 pub fn parse_list(file: Str, lexicon: Lexicon) -> Set<Text> {
   var found = Set<Text>()
-  for line in source.lines(file) {
-    for_each_run(line.text, run => {
-      if one_word(run, lexicon) is some(word) { found.add(word) }
-    })
-  }
+  for_each_run(source.all_lines(file).map(source.without_comment), run => {
+    if one_word(run, lexicon) is some(word) { found.add(word) }
+  })
 
   found
 }
@@ -108,15 +110,18 @@ pub fn base_spellings(base: Str, word: Str) -> List<Text> {
 }
 
 // A run is a stretch of the normalized text that has only letters and marks.
-fn for_each_run(text: Str, visit: fn(Str)) {
+fn for_each_run(lines: [Str], visit: fn(Str)) {
   // A dash or an ellipsis never joins two words.
-  spaced = normalize(text).replace("--", " ").replace("..", ". ")
-  for run in unicode.split_where(spaced, c => not (is_word_char(c) or is_joiner(c))) { visit(run) }
+  spaced = on_one_line(lines).replace("--", " ").replace("..", ". ")
+  for run in unicode.split_where(spaced, c => not is_in_run(c)) { visit(run) }
 }
+
+fn is_in_run(c: Char) -> Bool { is_word_char(c) or is_joiner(c) or c == open_hyphen }
 
 // Returns none if the run has no word, or several. Marks at a word's ends are taken for punctuation
 // unless it's only listed with them, as Mr. or goin' may be.
-fn one_word(run: Str, lexicon: Lexicon) -> Text? {
+fn one_word(written: Str, lexicon: Lexicon) -> Text? {
+  run = rejoined(written, lexicon)
   match bare_words(run) {
     [] => none
     [word] => if lexicon.has(word) { word } else { listed_form(run, lexicon) else word }
@@ -128,7 +133,8 @@ fn one_word(run: Str, lexicon: Lexicon) -> Text? {
 fn separate_words(run: Str, lexicon: Lexicon) -> List<Text> {
   var found = List<Text>()
   spaced = run.replace(".-", ". ").replace("-.", " ")
-  for stretch in spaced.words() {
+  for written in spaced.words() {
+    stretch = rejoined(written, lexicon)
     if is_joined(stretch) and listed_form(stretch, lexicon) is some(whole) {
       found.push(whole)
     } else {
@@ -147,18 +153,16 @@ fn bare_words(run: Str) -> List<Str> {
     .filter(word => not word.is_empty())
 }
 
-// Tries the run without the marks around it, and then with the nearest on either side or both.
 fn listed_form(run: Str, lexicon: Lexicon) -> Text? {
+  forms(run).first_where(form => lexicon.has(form))
+}
+
+// Returns the run without the marks around it, and then with the nearest on either side or both.
+fn forms(run: Str) -> List<Text> {
   (before, rest) = unicode.split_prefix_where(run, is_mark)
   (core, after) = unicode.split_suffix_where(rest, is_mark)
-  for opening in ["", before.last_bytes(1)] {
-    for closing in ["", after.first_bytes(1)] {
-      form = "{opening}{core}{closing}"
-      if lexicon.has(form) { return form }
-    }
-  }
-
-  none
+  (opening, closing) = (before.last_bytes(1), after.first_bytes(1))
+  [core, core + closing, opening + core, opening + core + closing]
 }
 
 fn is_joiner(c: Char) -> Bool { c is '-' | '.' }
@@ -173,13 +177,16 @@ pub fn is_letters(text: Str) -> Bool { not text.is_empty() and text.chars.all(is
 
 // Digits and symbols are included, since a student has to read a numeral or an & too.
 pub fn is_word_char(c: Char) -> Bool {
-  c == '\''
-    or unicode.is_letter(c)
-    or unicode.is_digit(c)
-    or unicode.category(c) is :nonspacing_mark | :spacing_mark
-    or is_read_aloud(c)
-    or is_lost_letter(c)
+  c == '\'' or is_letter(c) or unicode.is_digit(c) or is_accent(c)
 }
+
+fn is_letter(c: Char) -> Bool {
+  unicode.is_letter(c) or is_read_aloud(c) or is_lost_letter(c)
+}
+
+fn is_accent(c: Char) -> Bool { unicode.category(c) is :nonspacing_mark | :spacing_mark }
+
+fn is_invisible(c: Char) -> Bool { unicode.is_default_ignorable(c) }
 
 fn is_read_aloud(symbol: Char) -> Bool {
   match symbol {

@@ -252,3 +252,18 @@ test "any other line break parts words as a space does" (wrap: Wrap) {
   expect split(text.replace("_", gap), listed) == split(text.replace("_", " "), listed)
   expect parse_list(text.replace("_", gap), listed) == parse_list(text.replace("_", " "), listed)
 }
+
+test "a wrap's hyphen stays only if the whole word is listed with it, in that place" {
+  listed = "hot-dog jack-o'-lantern merry-go-round merry-goround"
+  expect words_in("big-hot-\ndog hot-\ndog's ho-\ntdog", listed)
+    == ["big", "hotdog", "hotdog's", "hotdog"]
+  expect words_in("jack-o’-\nlantern", listed) == ["jack-o'-lantern"]
+  expect words_in("mer-\nry-\ngo-\nround", listed) == ["merry-go-round"]
+}
+
+test "a list's comment wraps no word, and doesn't hide a wrap before it" {
+  listed = listing("hot dog hot-dog")
+  expect parse_list("# not hot-\ndog", listed) == names("dog")
+  expect parse_list("hot- # wrapped\ndog", listed) == names("hot-dog")
+  expect parse_list("hot-\n# a line between\ndog", listed) == names("hot dog")
+}
