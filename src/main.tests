@@ -609,3 +609,24 @@ test "a joined sight word that's wrapped at its hyphen doesn't count for its par
       == ["hot-dog  known by sight", "dog      needs d short-o g  d=D  o=AO  g=G"]
   })
 }
+
+const ee_words = "we W IY1\nbe B IY1\nbee B IY1\nweed W IY1 D\nbees B IY1 Z"
+
+test "weed and bees wait for ee, though we and be are listed" with scenarios {
+  with_listed(ee_words, () => {
+    for through in [8, 9] {
+      text = explained("His weed. His bees.", through)
+      expect text.starts_with(frustration(2, 4))
+      expect obstacle_lines(text) == ["ee (lesson 10) blocks 2 words"]
+    }
+
+    expect explained("His weed. His bees.", through: 10).starts_with(ready(4))
+  })
+}
+
+test "an ending that begins with e still follows another vowel, or a dropped e" with scenarios {
+  with_listed("go G OW1\ngoes G OW1 Z", () => {
+    expect explained("goes", through: 8).starts_with(ready(1))
+    expect explained("baked", through: 9).starts_with(ready(1))
+  })
+}
