@@ -57,14 +57,14 @@ spec fn stem_of(base: [u8], change: SpellingChange?) -> [u8] {
   }
 }
 
-// When a spelling change may apply. The letters are written out, and not taken from `is_vowel`, so
-// that a slip there can't change this too.
+// When a spelling change may apply, and when a base may go without one. The letters are written
+// out, and not taken from `is_vowel`, so that a slip there can't change this too.
 spec fn may_change(base: [u8], change: SpellingChange?, ending: Ending) -> Bool {
   last = base.last() else return change is none
   is_consonant = last is 'b'..='d' | 'f'..='h' | 'j'..='n' | 'p'..='t' | 'v'..='x' | 'z'
   is_before_vowel = ending.letters[0] is 'a' | 'e' | 'i' | 'o' | 'u' | 'y'
   match change {
-    none => true
+    none => not (last == 'e' and ending.letters[0] == 'e')
     some(:doubling) => is_consonant and is_before_vowel
     some(:drop_e) => last == 'e' and is_before_vowel
     some(:y_to_i) => last == 'y'

@@ -78,6 +78,13 @@ test "each spelling change applies before just these first letters of an ending"
   expect letters_where(c => not is_joined("cry", "{c}d", "cri{c}d")) == ""
 }
 
+test "a base is kept whole before any ending, unless an e would meet an e" {
+  expect letters_where(c => not is_joined("ho{c}", "ed", "ho{c}ed")) == "e"
+  expect letters_where(c => not is_joined("hoe", "{c}d", "hoe{c}d")) == "e"
+}
+
+test "a base that ends in ee may still drop one" { expect is_joined("free", "ed", "freed") }
+
 test "endings can be stacked" {
   expect taken_apart("helpers", "HH EH L P ER Z") == ["help -er -s", "helper -s"]
 }

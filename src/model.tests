@@ -190,7 +190,8 @@ fn Listing.marks(self) -> List<(Int, Char)> {
 
 fn joinings(base: Str, ending: Str, taught: [Text]) -> List<Text> {
   (most, last) = (base.first_bytes(base.size - 1), base.last_bytes(1))
-  var found: List<Text> = [base + ending]
+  var found = List<Text>()
+  if last + ending[..1] != "ee" { found.push(base + ending) }
   if "aeiouy".has(ending[0]) {
     if taught.has("doubling") and not "aeiouy".contains(last) { found.push(base + last + ending) }
     if taught.has("drop-e") and last == "e" { found.push(most + ending) }
