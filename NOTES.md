@@ -19,6 +19,7 @@
 13. The words to preview gain as many running words as is said, and reach the band that's said. No other choice of up to N words gains more.
 14. The rest of the report is the same with `--preview` as without it.
 15. Wrapping a word between two of its letters changes no answer, unless I've also listed it with that hyphen.
+16. A base never keeps its final e before an ending that begins with e.
 
 ## Other rules
 - A sight word that's missing from the pronunciation list is unknown until it's added.

@@ -104,6 +104,12 @@ A word that only conditions rule out counts as irregular, but is listed under "I
     bake   B EY1 K
     baked  B EY1 K T
 
+**A base never keeps its final e** before an ending that begins with e, so "weed" isn't we + -ed, and "bees" isn't be + -es. It may drop that e, as in "baked" and "freed".
+
+The list can't tell a true base from one that happens to fit, so this can still be wrong:
+- Any other fit is accepted. With "wick" listed, "wicked" is wick + -ed, and with "corn" and an ending -er, "corner" is corn + -er. Such a word may be called decodable too soon.
+- A true base that does keep its e, as in "tee-ed", isn't found, so that word may look harder than it is.
+
 **The sight words** are in a file of their own, in any layout. Repeat `--sight` for several files, and the student knows the words of them all.
 
 **A joined word,** such as "T-shirt" or "a.m.", is one word whenever pronunciations.txt has it with those hyphens or periods. Otherwise a passage has its parts as separate words, and among the sight words it counts for nothing. Marks at a word's ends are kept only if the list lacks the word without them. So where "in" and "cause" are listed, "in." and "'cause" are taken for those, in a passage and among the sight words.
@@ -151,7 +157,7 @@ Of each word:
 - It's decodable exactly when it has a reading in which everything has been taught, and each pattern stands where its conditions allow.
 - It's irregular only if it would have no such reading with everything taught. It's then out of place exactly when conditions are all that's in the way. The reading that's given has the fewest misplaced patterns, and marks just those.
 - An ending comes off only if the base is listed, with the base's own sounds and letters. Hyphens, periods and an opening apostrophe may differ.
-- Before an ending, only a final consonant is doubled, only a final e is dropped, and only a final y becomes i. The first two need an ending that begins with a vowel or y.
+- Before an ending, only a final consonant is doubled, only a final e is dropped, and only a final y becomes i. The first two need an ending that begins with a vowel or y. A base never keeps its final e before an ending that begins with e.
 - It's unknown exactly when the pronunciation list lacks it. It's readable exactly when it's decodable, or is both listed and known by sight.
 
 Of the passage:

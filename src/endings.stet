@@ -243,7 +243,8 @@ fn base_of(stem: Str, ending: Ending, change: SpellingChange?) -> Text? {
 
   is_before_vowel = is_vowel(ending.letters[0])
   match change {
-    none => stem
+    // Otherwise weed would be we + ed.
+    none => if stem.ends_with("e") and ending.letters.starts_with("e") { none } else { stem }
     some(:doubling) => if is_before_vowel { try undoubled(stem) } else { none }
     some(:drop_e) => if is_before_vowel { stem + "e" } else { none }
     some(:y_to_i) => (try stem.strip_suffix("i")) + "y"

@@ -49,7 +49,7 @@ fn Case.verdict(self, word: Str) -> Str {
 const verdicts = ["decodable", "known by sight", "not taught yet", "irregular", "unknown"]
 
 test "the made-up cases have every verdict, and the hard kinds of word" {
-  cases = List.filled_by(60, seed => Case.new(u64(seed)))
+  cases = List.filled_by(100, seed => Case.new(u64(seed)))
   for verdict in verdicts[..] + ["out of place"] {
     expect cases.any(case => case.story.any(word => case.verdict(word) == verdict))
   }
