@@ -630,3 +630,25 @@ test "an ending that begins with e still follows another vowel, or a dropped e" 
     expect explained("baked", through: 9).starts_with(ready(1))
   })
 }
+
+test "a letter that's lost as a control character leaves its word unknown" with scenarios {
+  with_listed("pat P AE1 T", () => {
+    text = explained("His pat\u{1a} fell.", through: 4)
+    expect text.starts_with(frustration(2, 3)) and text.contains("{unknown_heading}\n  pat�\n")
+    for space in ["\t", "\u{c}"] {
+      expect explained("His pat{space} fell.", through: 4).starts_with(ready(3))
+    }
+  })
+}
+
+test "a damaged flour isn't our, in a passage or among the sight words" with scenarios {
+  damaged = "{each("\u{1d}", "\u{0}")}our"
+  with_listed("our AW1 ER0", () => {
+    text = explained("His {damaged}.", through: 4, sight: "our")
+    expect text.starts_with(frustration(1, 2)) and text.contains("{unknown_heading}\n  �our\n")
+
+    whole = explained("His our.", through: 4, sight: damaged)
+    expect whole.starts_with(frustration(1, 2))
+    expect whole.contains("Irregular, since no patterns fit\n  our\n")
+  })
+}
