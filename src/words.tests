@@ -267,3 +267,29 @@ test "a list's comment wraps no word, and doesn't hide a wrap before it" {
   expect parse_list("hot- # wrapped\ndog", listed) == names("hot-dog")
   expect parse_list("hot-\n# a line between\ndog", listed) == names("hot dog")
 }
+
+test "a word with any control character for a letter is found damaged, and is no other word" {
+  controls = List
+    .filled_by(256, code => Char(u8(code)))
+    .filter(c => c is '\u{0}'..='\u{1f}' | '\u{7f}'..='\u{9f}')
+  listed = listing("a leg end legend")
+  for (written, damaged, parted) in [
+    ("_", "�", ""),
+    ("_leg", "�leg", "leg"),
+    ("Leg_", "leg�", "leg"),
+    ("leg_end", "leg�end", "leg end"),
+    ("a\n_end_\na", "a �end� a", "a end a"),
+    ("leg_-\nend", "leg�end", "leg end"),
+  ] {
+    for control in controls {
+      expected = if control is '\t'..='\r' | '\u{85}' { parted } else { damaged }
+      text = written.replace("_", "{control}")
+      expect split(text, listed).join(" ") == expected
+      expect parse_list(text, listed) == names(expected)
+    }
+  }
+}
+
+test "a lost letter after a wrap stays in the wrapped word" {
+  expect words_in("leg-\n{each("\u{0}", "\u{1d}", "\u{fffd}")}end", "leg end") == ["leg�end"]
+}
