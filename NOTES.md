@@ -20,6 +20,7 @@
 14. The rest of the report is the same with `--preview` as without it.
 15. Wrapping a word between two of its letters changes no answer, unless I've also listed it with that hyphen.
 16. A base never keeps its final e before an ending that begins with e.
+17. A word with a lost letter is never taken for another word.
 
 ## Other rules
 - A sight word that's missing from the pronunciation list is unknown until it's added.
@@ -40,7 +41,7 @@
 - A base keeps the word's marks in the same places. So conditions see "rac-e" in a listed "rac-ing", and its c isn't before e.
 - A word is out of place only if none of its pronunciations has a reading whose conditions hold, taught or not, and it isn't known by sight. A split pattern and the one in its gap count as two patterns.
 - Case is ignored, and curly apostrophes and stand-ins such as ´ count as straight ones. A numeral is a word, so it's unknown unless it's listed, and a comma or a colon parts two, as in 1,000.
-- A character that stands for a lost letter, such as U+FFFD or a PDF's private ligature, stays in its word, which is then unknown.
+- A character that stands for a lost letter, such as U+FFFD or a PDF's private ligature, stays in its word, which is then unknown unless it's listed with that character. A control character stands for one only in a passage or a sight file, and not in the course.
 - An apostrophe inside a word is a letter that some pattern has to account for, such as the ending -'s. One at either end needs no pattern, and nor does a hyphen or a period.
 - A dash or an ellipsis never joins words. In a passage, a period beside a hyphen parts them too, as in "a.m.-p.m.", unless the whole is listed. Among the sight words, that unlisted whole counts for nothing.
 - A final 0, 1 or 2 on an ARPAbet vowel in capitals, as in EY1, is stress, and is ignored. Any other sound is taken as written, so oo1 and oo2 are two sounds.

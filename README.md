@@ -121,6 +121,13 @@ The text can't always tell which word was meant, so this can still be wrong:
 - An unlisted "big-dog" that's wrapped at its hyphen is the unknown word "bigdog". If the closed-up word is listed, it's taken for that, even among the sight words. A single hyphen that's typed for a dash joins two words in the same way.
 - A word is still judged as two if a blank line or a page number comes between its halves, or the second begins with an apostrophe, or the copy has lost the line break, as in "leg- end". The passage can then look too easy.
 
+**A lost letter** stays in its word, which is then unknown. In a passage or a sight file, any control character but a tab or a line or page break (U+0009 to U+000D, and U+0085) counts as U+FFFD does, and the report shows it as U+FFFD, as in `pat�`.
+
+This can still be wrong:
+- A letter that left nothing behind, or became a tab, a break, a space or a `?`, can't be seen to be lost. Some PDFs give "fl" as U+000D, so "flour" is still "our", and the passage can look too easy.
+- A control character that stood for no letter, such as a U+001A at a file's end, makes an unknown word.
+- A spelling that's in pronunciations.txt with U+FFFD is found like any other, whichever letter was lost.
+
 ## The library
 readable.stet has all that a caller can use, and the library reads no files. Add it to a program with `stet add DIR tutor/readable`, where DIR is this folder.
 

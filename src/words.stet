@@ -198,3 +198,10 @@ fn is_read_aloud(symbol: Char) -> Bool {
 
 // A wrong encoding, or a copy from a PDF, leaves one of these where a letter was.
 fn is_lost_letter(c: Char) -> Bool { c == '\u{fffd}' or unicode.category(c) is :private_use }
+
+// So may a control character, unless it's one of those that lay text out.
+fn mark_lost_letters(text: Str) -> Text {
+  unicode
+    .split_where(text, c => unicode.category(c) is :control and not c.is_space())
+    .join("\u{fffd}")
+}

@@ -290,6 +290,10 @@ test "a word with any control character for a letter is found damaged, and is no
   }
 }
 
+test "a listed word that has a control character lends its sounds to no damaged word" {
+  expect not listing("\u{1d}our").has(words_in("\u{0}our")[0])
+}
+
 test "a lost letter after a wrap stays in the wrapped word" {
   expect words_in("leg-\n{each("\u{0}", "\u{1d}", "\u{fffd}")}end", "leg end") == ["leg�end"]
 }

@@ -13,7 +13,7 @@ type LineEnd = hyphen | soft_hyphen | other
 fn on_one_line(lines: [Str]) -> Text {
   var text = "", last_end = LineEnd.other
   for line in lines {
-    plain = plain_form(line)
+    plain = plain_form(mark_lost_letters(line))
     shown = unicode.trim(plain)
     if last_end is :other or not begins_with_letter(shown) {
       text.push(' ')
