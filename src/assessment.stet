@@ -1,7 +1,7 @@
 // Judges a whole passage for one student.
 import ./band { Band }
 import ./decoding { Student, Verdict, stages_stand_for_lessons }
-import ./lessons { Lesson, are_growing, are_stages_of }
+import ./lessons { Lesson, any_teaches, are_growing, are_stages_of }
 import ./lexicon { Lexicon }
 import ./next_lesson { Suggestion, is_best, suggest }
 import ./passage { Entry, Passage, readable_total, teaching_never_lowers_the_count }
@@ -92,7 +92,13 @@ pub spec fn are_obstacles_of(
 spec fn Obstacle.is_true_of(self, findings: [Finding], sequence: [Lesson]) -> Bool {
   identical(@words, findings.filter(finding => finding.needs(@name)))
     and @count == @words.sum(finding => finding.count)
-    and @lesson == sequence.first_where(lesson => lesson.teaches.has(@name))?.number
+    and if @lesson is some(number) {
+      1 <= number <= sequence.size
+        and sequence[number - 1].teaches.has(@name)
+        and not any_teaches(sequence[..number - 1], @name)
+    } else {
+      not any_teaches(sequence, @name)
+    }
 }
 
 pub fn assess(passage: Passage, student: Student, sequence: [Lesson]) -> Assessment {

@@ -47,8 +47,8 @@ pub fn taught(sequence: [Lesson], through: Int, also: [Int] = []) -> Set<Text> {
     == (0 <= through <= sequence.size and every number in also { 1 <= number <= sequence.size })
   claim if succeeds {
     every name: Text {
-      result.has(name) == any lesson in sequence {
-        (lesson.number <= through or also.has(lesson.number)) and lesson.teaches.has(name)
+      result.has(name) == any at, lesson in sequence {
+        (at < through or also.has(at + 1)) and lesson.teaches.has(name)
       }
     }
   }

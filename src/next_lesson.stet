@@ -12,7 +12,8 @@ pub spec fn gain_of(lesson: Lesson, passage: Passage, student: Student) -> Int {
     - readable_total(passage.entries, student)
 }
 
-// The suggested lesson unlocks as many words as it says, and no lesson unlocks more.
+// The suggested lesson is the one at that place in the sequence. It unlocks as many words as it
+// says, and no lesson unlocks more.
 pub spec fn is_best(
   suggestion: Suggestion?,
   passage: Passage,
@@ -21,7 +22,7 @@ pub spec fn is_best(
 ) -> Bool {
   best = suggestion else return every lesson in sequence { gain_of(lesson, passage, student) <= 0 }
 
-  sequence.has(best.lesson)
+  sequence.get(best.lesson.number - 1) == best.lesson
     and best.gain > 0
     and best.gain == gain_of(best.lesson, passage, student)
     and every lesson in sequence { gain_of(lesson, passage, student) <= best.gain }
