@@ -21,6 +21,7 @@
 15. Wrapping a word between two of its letters changes no answer, unless I've also listed it with that hyphen.
 16. A base never keeps its final e before an ending that begins with e.
 17. A word with a lost letter is never taken for another word.
+18. My student is credited only with the patterns of the lessons that I named.
 
 ## Other rules
 - A sight word that's missing from the pronunciation list is unknown until it's added.

@@ -153,6 +153,8 @@ fn main() {
 
 `describe(found)` writes the report, and `describe(found, picked)` adds the preview to it. The limit has to be at least 1.
 
+A lesson's number is its place in the sequence that's given, from 1, so sequences can be joined with `+`. The best next lesson's is `best.number`.
+
 A `Passage` can be assessed for any number of students. For one word, use `Word.new` and `judge`. Unlike a passage, that word has to be in lower case already, and its obstacles are chosen without regard to the lessons.
 
 An irregular word's verdict is `:out_of_place(reading)` if only conditions rule it out, and otherwise `:irregular`. `is_irregular()` is true of both. The reading's `alignment.misplaced` has the byte of its base at which each misplaced pattern begins.
@@ -173,6 +175,10 @@ Of the passage:
 - The best next lesson unlocks as many words as it says, and no other single lesson unlocks more. If none is named, no single lesson unlocks any.
 - Once the words to preview are known by sight, the passage gains as many running words as the preview says, and gets the band that it says. No other choice of up to N words gains more.
 - The words to preview are all different, each of them helps, and the largest gain comes first. There are fewer than N only if no other word would help.
+
+Of the lessons:
+- `taught` gives the names in just the lessons that are asked for, by their places in the sequence, and refuses a number that has no lesson.
+- The best next lesson and each obstacle's lesson are numbered by those places too.
 
 Of the obstacles:
 - Teaching all of a blocked word's obstacles makes it readable, and teaching just some of them doesn't make it decodable. Each is untaught, and is used by the reading that's given for the word.

@@ -73,6 +73,7 @@ pub fn parse_lessons(file: Str, known: Patterns) -> List<Lesson> fails BadLine {
 pub fn parse_sight_words(file: Str, listed: Lexicon) -> Set<Text> { words.parse_list(file, listed) }
 
 // Returns what's taught by the lessons up to `through`, and by any that were taught out of order.
+// A lesson's number is its place in the sequence, from 1.
 pub fn taught(sequence: [Lesson], through: Int, also: [Int] = []) -> Set<Text> fails NoSuchLesson {
   lessons.taught(sequence, through, also)
 }

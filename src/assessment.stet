@@ -185,7 +185,7 @@ fn obstacles_in(findings: [Finding], sequence: [Lesson]) -> List<Obstacle> {
 
   var obstacles = waiting_words(findings).map((name, words) => Obstacle {
     name,
-    lesson: sequence.first_where(lesson => lesson.teaches.has(name))?.number,
+    lesson: sequence.find_where(lesson => lesson.teaches.has(name)).map(at => at + 1),
     count: words.sum(finding => finding.count),
     words,
   })

@@ -4,8 +4,9 @@ import ./endings { SpellingChange }
 import ./patterns { Patterns }
 import ./source
 
-// Lessons are numbered from 1. `teaches` has the names of patterns and spelling changes.
-pub data Lesson { number: Int, title: Text, teaches: Set<Text> }
+// `teaches` has the names of patterns and spelling changes. A lesson's number is its place in a
+// sequence, from 1, so it isn't kept here.
+pub data Lesson { title: Text, teaches: Set<Text> }
 
 pub data NoSuchLesson { number: Int, lesson_count: Int }
 
@@ -15,11 +16,6 @@ pub spec fn any_teaches(sequence: [Lesson], name: Str) -> Bool {
 
 // Reads lines such as "Magic e: long-a long-i", in teaching order.
 pub fn parse(file: Str, patterns: Patterns) -> List<Lesson> {
-  // `taught` goes by these numbers, so a wrong one would credit the student with a later lesson.
-  claim if succeeds {
-    every at, lesson in result { lesson.number == at + 1 }
-  }
-
   var sequence = List<Lesson>()
   for line in source.lines(file) {
     (title, some(rest)) = line.text.cut_last(':') else fail line.error(:incomplete_lesson)
@@ -31,7 +27,7 @@ pub fn parse(file: Str, patterns: Patterns) -> List<Lesson> {
       teaches.add(name)
     }
 
-    sequence.push(Lesson { number: sequence.size + 1, title: unicode.trim(title), teaches })
+    sequence.push(Lesson { title: unicode.trim(title), teaches })
   }
 
   sequence
@@ -60,8 +56,8 @@ pub fn taught(sequence: [Lesson], through: Int, also: [Int] = []) -> Set<Text> {
   }
 
   var names = Set<Text>()
-  for lesson in sequence {
-    if lesson.number <= through or also.has(lesson.number) { names.add_all(lesson.teaches) }
+  for at, lesson in sequence {
+    if at < through or also.has(at + 1) { names.add_all(lesson.teaches) }
   }
 
   names

@@ -5,11 +5,11 @@ fn parsed(file: Str) -> List<Lesson> {
   parse(file, Patterns.parse("m m M\nt t T\nlong-a a_e EY\n-ed -ed T"))
 }
 
-test "lessons are numbered in order, and may review or teach nothing" {
+test "lessons are kept in order, and may review or teach nothing" {
   expect parsed("# Term 1\nUnit 1: letters : m t\n\nReview:\nEndings: t -ed drop-e long-a") == [
-    Lesson { number: 1, title: "Unit 1: letters", teaches: names("m t") },
-    Lesson { number: 2, title: "Review", teaches: names("") },
-    Lesson { number: 3, title: "Endings", teaches: names("t -ed drop-e long-a") },
+    Lesson { title: "Unit 1: letters", teaches: names("m t") },
+    Lesson { title: "Review", teaches: names("") },
+    Lesson { title: "Endings", teaches: names("t -ed drop-e long-a") },
   ]
 }
 

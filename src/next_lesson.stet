@@ -3,8 +3,9 @@ import ./decoding { Student, teaching_loses_no_word }
 import ./lessons { Lesson }
 import ./passage { Passage, readable_total }
 
-// `gain` counts running words, and `words` has each of them once.
-pub data Suggestion { lesson: Lesson, gain: Int, words: List<Text> }
+// `number` is the lesson's place in the sequence, from 1. `gain` counts running words, and `words`
+// has each of them once.
+pub data Suggestion { number: Int, lesson: Lesson, gain: Int, words: List<Text> }
 
 // How many more words the student could read after this lesson, with no other in between.
 pub spec fn gain_of(lesson: Lesson, passage: Passage, student: Student) -> Int {
@@ -22,7 +23,7 @@ pub spec fn is_best(
 ) -> Bool {
   best = suggestion else return every lesson in sequence { gain_of(lesson, passage, student) <= 0 }
 
-  sequence.get(best.lesson.number - 1) == best.lesson
+  sequence.get(best.number - 1) == best.lesson
     and best.gain > 0
     and best.gain == gain_of(best.lesson, passage, student)
     and every lesson in sequence { gain_of(lesson, passage, student) <= best.gain }
@@ -34,8 +35,8 @@ pub fn suggest(passage: Passage, student: Student, sequence: [Lesson]) -> Sugges
   claim is_best(result, passage, student, sequence)
 
   var best: Suggestion? = none
-  for lesson in sequence {
-    trial = try_lesson(lesson, passage, student)
+  for at, lesson in sequence {
+    trial = try_lesson(at + 1, lesson, passage, student)
     if trial.gain > (best?.gain else 0) { best = trial }
   }
 
@@ -44,8 +45,9 @@ pub fn suggest(passage: Passage, student: Student, sequence: [Lesson]) -> Sugges
 
 // Each word is judged afresh, since a lesson may open another reading than the one whose obstacles
 // were listed.
-fn try_lesson(lesson: Lesson, passage: Passage, student: Student) -> Suggestion {
-  claim identical(result.lesson, lesson) and result.gain == gain_of(lesson, passage, student)
+fn try_lesson(number: Int, lesson: Lesson, passage: Passage, student: Student) -> Suggestion {
+  claim result.number == number and identical(result.lesson, lesson)
+  claim result.gain == gain_of(lesson, passage, student)
 
   later = student.after(lesson.teaches)
   var gain = 0, words = List<Text>()
@@ -62,5 +64,5 @@ fn try_lesson(lesson: Lesson, passage: Passage, student: Student) -> Suggestion 
     }
   }
 
-  Suggestion { lesson, gain, words }
+  Suggestion { number, lesson, gain, words }
 }

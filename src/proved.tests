@@ -127,8 +127,7 @@ test "the named lesson and its words agree with the model" (seed: u64) {
     }
   }
 
-  expect case.assessed().suggestion.map(best => (best.lesson.number, best.gain, best.words))
-    == expected
+  expect case.assessed().suggestion.map(best => (best.number, best.gain, best.words)) == expected
 }
 
 // Reads a report as the tutor would, and returns the obstacles that each word is printed under.

@@ -59,7 +59,7 @@ fn advice(assessment: Assessment) -> Text {
     return if assessment.band is :ready { "" } else { "No one lesson would unlock a word.\n" }
   }
 
-  lesson = "lesson {best.lesson.number} ({printf.replace_control_chars(best.lesson.title)})"
+  lesson = "lesson {best.number} ({printf.replace_control_chars(best.lesson.title)})"
   gain = best.gain.with_noun("word")
   reached = percent(assessment.readable_count + best.gain, assessment.word_count)
   section("Best next: {lesson} unlocks {gain}, to reach {reached}", best.words)
