@@ -652,3 +652,27 @@ test "a damaged flour isn't our, in a passage or among the sight words" with sce
     expect whole.contains("Irregular, since no patterns fit\n  our\n")
   })
 }
+
+fn write_cat_course(soft_c: Str, title: Str) {
+  write_file("course/patterns.txt", "c c K\n{soft_c} c S\na a AE\nt t T")
+  write_file("course/lessons.txt", "{title}: {soft_c} a t\nHard c: c")
+  write_file("course/pronunciations.txt", "cat K AE T")
+}
+
+test "a pattern with a colon in its name is refused, with its line and the reason" with scenarios {
+  name = each("soft:c", "u:", ":")
+  reason = "a lesson would take all that comes before it for its title"
+  with_tool(() => {
+    write_cat_course(name, title: "Soft c")
+    expect run_command("--course course --through 1", input: "cat")
+      == refusal(1, "patterns.txt, line 2: the name {name} can't have a colon, since {reason}")
+  })
+}
+
+test "a lesson's title may have a colon" with scenarios {
+  with_tool(() => {
+    write_cat_course("soft-c", title: "Unit 1: Soft c")
+    expect explained("cat", through: 1).starts_with(frustration(0, 1))
+    expect explained("cat", through: 2).starts_with(ready(1))
+  })
+}
