@@ -40,3 +40,20 @@ test "a lesson that isn't in the sequence is refused" {
 test "lessons that end with a bare carriage return aren't run together" {
   expect taught(parsed("One: m\rTwo: long-a\r"), through: 1) == names("m")
 }
+
+test "a lesson teaches just the pattern that it names, whatever name was accepted" (
+  drawn: Char,
+  title: List<Bool>,
+) {
+  ascii = List.filled_by(128, code => Char(u8(code)))
+  heading = "Unit" + title.map(has_colon => if has_colon { ": c" } else { " c" }).join("")
+  for mark in ascii + [drawn] {
+    for name in ["{mark}", "{mark}c", "c{mark}", "c{mark}c"] {
+      known = Patterns.parse("c c K\n{name} c S") catch _ { continue }
+      for pattern in known.plain {
+        expect taught(parse("{heading}: {pattern.name}", known), through: 1)
+          == Set.of<Text>([pattern.name])
+      }
+    }
+  }
+}
