@@ -65,7 +65,7 @@ The exit code is 0 for a report in any band, 1 for a mistake in the course or a 
 ## The tutor's files
 All are UTF-8. Except in the passage, `#` begins a comment. A course is a folder with the first three, like sample/course.
 
-**patterns.txt** has a name, a spelling and its sounds on each line. Lines that share a name are taught together.
+**patterns.txt** has a name, a spelling and its sounds on each line. Lines that share a name are taught together. A name can't have a colon, though a lesson's title can.
 
     sh       sh   SH
     quiet-b  b    silent

@@ -6,8 +6,9 @@ import ./sound { Sound }
 import ./source { Line }
 import ./words { is_letters }
 
-// Whatever shares a name is taught together, so a pattern can't have a spelling change's.
-pub type Name = Text where not SpellingChange.is_label(it)
+// Whatever shares a name is taught together, so a pattern can't have a spelling change's. Nor
+// can it have a colon, which in a lesson ends the title.
+pub type Name = Text where not SpellingChange.is_label(it) and not it.has(':')
 
 // Letters that stand together, such as the sh in ship.
 pub data Pattern {
@@ -87,6 +88,7 @@ fn Patterns.add_line(edit self, line: Line) {
 
   (fields, clause) = cut_at_when(unicode.words(line.text))
   [label, written, _, ..] = fields else fail line.error(:incomplete_pattern)
+  if label.has(':') { fail line.error(:colon_in_name(label)) }
   name = Name.of(label) else fail line.error(:reserved_name(label))
   spelling = Spelling.parse(words.normalize(written)) else fail line.error(:bad_spelling(written))
 

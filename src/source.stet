@@ -7,6 +7,7 @@ pub data BadLine { number: Int, problem: Problem }
 pub type Problem =
   | incomplete_pattern
   | reserved_name(Text)
+  | colon_in_name(Text)
   | bad_spelling(Text)
   | misplaced_silent
   | ending_with_conditions
@@ -21,6 +22,8 @@ pub fn Problem.message(self) -> Text {
   match self {
     :incomplete_pattern => "expected a name, a spelling and its sounds, as in: long-a a_e EY"
     :reserved_name(name) => "{name} is a built-in spelling change, so a pattern needs another name"
+    :colon_in_name(name) => "the name {name} can't have a colon, "
+      + "since a lesson would take all that comes before it for its title"
     :bad_spelling(spelling) => "{spelling} isn't a spelling such as sh, a_e or -ed"
     :misplaced_silent => "silent has to stand alone, and can't be an ending or a split pattern"
     :ending_with_conditions => "an ending can't have conditions"
