@@ -30,6 +30,10 @@ awk 'BEGIN {
 grep -F 'Readable: 300,000 of 400,000 words (75%)' out
 grep -F 'lesson 12 (Short i) unlocks 100,000 words, to reach 100%' out
 
+# Wrapping every word of the book changes nothing.
+awk '{ print substr($0, 1, 1) "-"; print substr($0, 2) }' book > wrapped
+"$PROGRAM" --course course --through 11 wrapped | diff - out
+
 # All 5,000 hard words tie. Previewing them adds a section, and changes nothing else.
 "$PROGRAM" --course course --through 11 --preview 400000 book > previewed
 grep -F 'Preview these to gain 100,000 words, and reach 100% (ready)' previewed
