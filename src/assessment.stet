@@ -92,13 +92,28 @@ pub spec fn are_obstacles_of(
 spec fn Obstacle.is_true_of(self, findings: [Finding], sequence: [Lesson]) -> Bool {
   identical(@words, findings.filter(finding => finding.needs(@name)))
     and @count == @words.sum(finding => finding.count)
-    and if @lesson is some(number) {
-      1 <= number <= sequence.size
-        and sequence[number - 1].teaches.has(@name)
-        and not any_teaches(sequence[..number - 1], @name)
-    } else {
-      not any_teaches(sequence, @name)
-    }
+    and is_first_lesson_of(@lesson, @name, sequence)
+}
+
+// The number is the place of the first lesson that teaches the name, or none if no lesson does.
+spec fn is_first_lesson_of(lesson: Int?, name: Str, sequence: [Lesson]) -> Bool {
+  opaque
+  number = lesson else return not any_teaches(sequence, name)
+  1 <= number <= sequence.size
+    and sequence[number - 1].teaches.has(name)
+    and not any_teaches(sequence[..number - 1], name)
+}
+
+pub proof fn obstacle_has_its_words(
+  obstacle: Obstacle,
+  findings: [Finding],
+  at: Size,
+  sequence: [Lesson],
+) {
+  require obstacle.is_true_of(findings, sequence),
+    at < findings.size,
+    findings[at].needs(obstacle.name)
+  claim any word in obstacle.words { word.spelling == findings[at].spelling }
 }
 
 pub fn assess(passage: Passage, student: Student, sequence: [Lesson]) -> Assessment {

@@ -1,6 +1,6 @@
 // The rules that span several of the library's calls, from a text to its assessment. They're stated
 // of the text's running words and of `Student.can_read`, and not of the routes that the code kept.
-import ./assessment { assess }
+import ./assessment { assess, obstacle_has_its_words }
 import ./band { Band }
 import ./decoding {
   Student, new_conditions_gain_no_word, new_patterns_lose_no_word, routes_decide_readability,
@@ -226,6 +226,8 @@ pub proof fn teaching_the_listed_obstacles_is_enough(
       if needs.has(obstacle.name) {
         any word in obstacle.words { word.spelling == finding.spelling }
       }
+    } by {
+      obstacle_has_its_words(obstacle, found.findings, at, sequence)
     }
   }
 }
