@@ -119,7 +119,7 @@ The list can't tell a true base from one that happens to fit, so this can still 
 The text can't always tell which word was meant, so this can still be wrong:
 - With both listed, a "resent" that's wrapped after "re" is taken for "re-sent", which may be easier.
 - An unlisted "big-dog" that's wrapped at its hyphen is the unknown word "bigdog". If the closed-up word is listed, it's taken for that, even among the sight words. A single hyphen that's typed for a dash joins two words in the same way.
-- A word is still judged as two if a blank line or a page number comes between its halves, or the second begins with an apostrophe, or the copy has lost the line break, as in "leg- end". The passage can then look too easy.
+- A word is still judged as two if a blank line, a page break on a new line or a page number comes between its halves, or the second begins with an apostrophe or a digit, or the copy has lost the line break, as in "leg- end". The passage can then look too easy, and a sight file can count for the halves.
 
 **A lost letter** stays in its word, which is then unknown. In a passage or a sight file, any control character but a tab or a line or page break (U+0009 to U+000D, and U+0085) counts as U+FFFD does, and the report shows it as U+FFFD, as in `pat�`.
 
@@ -185,7 +185,7 @@ Of the obstacles:
 - As the lessons are taught in order, a blocked word becomes readable at the very lesson that finishes its obstacles. So an obstacle is in no lesson only if all the lessons together leave the word blocked.
 - Each obstacle's count and first lesson are right, and the largest count comes first.
 
-**The proofs take the course and the words as they were read.** If a file is misread, or the text is split into the wrong words, the band can be wrong, even too easy. REVIEWS.md has the known cases. These are only tested:
+**The proofs take the course and the words as they were read.** If a file is misread, or the text is split into the wrong words, the band can be wrong, even too easy. "The tutor's files" above, and REVIEWS.md, have the known cases. These are only tested:
 - Reading the files, and looking a word up in the pronunciation list.
 - Finding the words in a passage or a sight file, wrapped or not, and that a joined sight word never counts for its parts.
 - What a word's hyphens, periods and apostrophes do: which need no pattern, where they stop a condition, and whether a base that's listed with them is found. If it's missed, a decodable word may be called irregular.

@@ -1,4 +1,5 @@
 # Reviews
+Bugs 1 and 2 of each review below are fixed, and so is the case of "weed" and "bees". Bugs 3 and 4 of each are still open.
 
 ## 2027-01-08, of a735991
 Four bugs, all in how text and files are read. None was found in `--preview`.
