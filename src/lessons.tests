@@ -41,19 +41,23 @@ test "lessons that end with a bare carriage return aren't run together" {
   expect taught(parsed("One: m\rTwo: long-a\r"), through: 1) == names("m")
 }
 
-test "a lesson teaches just the pattern that it names, whatever name was accepted" (
-  drawn: Char,
-  title: List<Bool>,
-) {
-  ascii = List.filled_by(128, code => Char(u8(code)))
-  heading = "Unit" + title.map(has_colon => if has_colon { ": c" } else { " c" }).join("")
-  for mark in ascii + [drawn] {
-    for name in ["{mark}", "{mark}c", "c{mark}", "c{mark}c"] {
-      known = Patterns.parse("c c K\n{name} c S") catch _ { continue }
-      for pattern in known.plain {
-        expect taught(parse("{heading}: {pattern.name}", known), through: 1)
-          == Set.of<Text>([pattern.name])
-      }
+// Tries the mark at each place in a pattern's name.
+fn expect_names_are_taught(mark: Char, title: Str) {
+  for name in ["{mark}", "{mark}c", "c{mark}", "c{mark}c"] {
+    known = Patterns.parse("c c K\n{name} c S") catch _ { continue }
+    for pattern in known.plain {
+      expect taught(parse("{title}: {pattern.name}", known), through: 1)
+        == Set.of<Text>([pattern.name])
     }
   }
+}
+
+test "a lesson teaches just the pattern that it names, whatever ASCII name was accepted" {
+  title = each("Unit", "Unit c", "Unit: c", "Unit: c c: c")
+  for code in 0..128 { expect_names_are_taught(Char(u8(code)), title) }
+}
+
+test "so it does with any other name, and any title" (mark: Char, colons: List<Bool>) {
+  title = "Unit" + colons.map(has_colon => if has_colon { ": c" } else { " c" }).join("")
+  expect_names_are_taught(mark, title)
 }
