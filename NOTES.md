@@ -1,27 +1,18 @@
 # Notes
 
-## Open questions about the spec
-- Is an apostrophe beside a wrap a letter? One between a letter and the hyphen is taken for one, so "jack-o'-" and "lantern" are wrapped. One that begins the next line is taken for an opening quote, so "rock-" and "'n'-roll" aren't.
-
 ## Rules that must always hold
 1. A word is called decodable exactly when patterns that my student was taught account for every one of its letters and sounds, each standing where its conditions allow.
 2. A word that's missing from my pronunciation list is reported as unknown, and is never guessed at or counted as readable.
-3. Teaching another pattern never lowers the count of readable words, even if I've just added it to my patterns.
+3. Teaching another pattern, even one that I've just added, or giving one more sight file never lowers the count of readable words. Adding a line to my patterns never makes a word unreadable, and adding a condition to a line never makes one readable.
 4. The lesson that's named unlocks as many words as it says, and no other lesson unlocks more.
 5. Every word of the passage is counted once, and a passage is never banded as easier than it is.
-6. If I teach the obstacles that are listed for a word, my student can read it, and none of them can be skipped.
+6. If I teach the obstacles that are listed for a word, my student can read it, and none of them can be skipped. Teaching my lessons in order, I finish them at the very lesson that first makes it decodable, so one is in no lesson only if all my lessons together leave the word undecodable.
 7. Knowing a joined word by sight never makes any other word readable.
-8. Giving one more sight file never lowers the count of readable words.
-9. Teaching my lessons in order, I finish a word's listed obstacles at the very lesson that first makes it decodable. An obstacle is in no lesson only if all my lessons together leave the word undecodable.
-10. Adding a condition to a line never makes a word readable, and adding a line never makes one unreadable.
-11. A course with no conditions gets the answers that it would get if there were no such thing, about as fast.
-12. An ending comes off only if I've listed a word with the base's own letters and sounds.
-13. The words to preview gain as many running words as is said, and reach the band that's said. No other choice of up to N words gains more.
-14. The rest of the report is the same with `--preview` as without it.
-15. Wrapping a word between two of its letters changes no answer, unless I've also listed it with that hyphen.
-16. A base never keeps its final e before an ending that begins with e.
-17. A word with a lost letter is never taken for another word.
-18. My student is credited only with the patterns of the lessons that I named.
+8. An ending comes off only if I've listed a word with the base's own letters and sounds, and that base never keeps its final e before an ending that begins with e.
+9. The words to preview gain as many running words as is said, and reach the band that's said. No other choice of up to N words gains more, and the rest of the report is the same with `--preview` as without it.
+10. Wrapping a word between two of its letters changes no answer, unless I've also listed it with that hyphen.
+11. A word with a lost letter is never taken for another word.
+12. My student is credited only with the patterns of the lessons that I named.
 
 ## Other rules
 - A sight word that's missing from the pronunciation list is unknown until it's added.
@@ -31,6 +22,7 @@
 - & @ % ‰ ° §, currency signs and mathematical signs count as letters, so "&" and "$5" are words, and are unknown unless they're listed. Emoji and # * / < > | ~ are passed over.
 - A listed joined word isn't found inside a longer one. So an unlisted "big-T-shirt" is big, t and shirt, even if "t-shirt" is listed.
 - At a wrap, a lost letter and a sign such as & are letters, and a digit isn't. Invisible characters are passed over, even a soft hyphen beside the hyphen. A page break ends a line, so one that follows a line break leaves a blank line.
+- An apostrophe between a letter and a wrap's hyphen counts as a letter, so "jack-o'-" and "lantern" are wrapped. One that begins the next line doesn't, so "rock-" and "'n'-roll" aren't.
 - In a sight file, comments come off before wraps are looked for, so a hyphen that ends a comment wraps nothing.
 - If a word is wrapped twice or more, and is listed with several choices of those hyphens, the one with the most wins, and then the one that's listed first.
 - The words of a condition, and those in brackets, are in lower case, as `silent` is. A line's conditions begin at the first `when` after its spelling, so a pattern may be named or spelled "when". Without that word, the rest of the line is sounds.
