@@ -22,3 +22,12 @@ test "cake waits for Magic e, which is lesson 2 once two files are joined" {
   expect text.contains("\nBest next: lesson 2 (Magic e) ")
   expect text.contains("\nObstacle: long-a (lesson 2) ")
 }
+
+test "with no lessons, cake's obstacle is in no lesson, and none is named" {
+  lexicon = Lexicon.parse("cake K EY K\nthe DH AH")
+  cake = Passage.new("cake", Patterns.parse(cake_patterns), lexicon)
+  text = describe(assess(cake, Student { taught: Set.of<Text>(["c", "k"]) }, []))
+  expect text.starts_with("Band: frustration (too hard for now)\nReadable: 0 of 1 word ")
+  expect text.contains("\nNo one lesson would unlock a word.\n")
+  expect text.contains("\nObstacle: long-a (in no lesson) blocks 1 word\n")
+}

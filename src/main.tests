@@ -676,3 +676,74 @@ test "a lesson's title may have a colon" with scenarios {
     expect explained("cat", through: 2).starts_with(ready(1))
   })
 }
+
+test "--also may be repeated, in any order, and may name a lesson again" with scenarios {
+  with_sample(() => {
+    expect run_command(
+      "--course course --through 5 --also 7 --also 6",
+      input: "Jake jumped.",
+    ).stdout.starts_with(ready(2))
+
+    options = "--through 5 --also 7 --also 7 --also 3"
+    text = run_command("--course course {options}", input: "Jake jumped.").stdout
+    expect text.starts_with(frustration(1, 2))
+    expect obstacle_lines(text) == ["-ed (lesson 6) blocks 1 word"]
+  })
+}
+
+test "a word that's wrapped twice is the first listed of two with as many hyphens" with scenarios {
+  (first, second) = each(("hot-dogpen", "hotdog-pen"), ("hotdog-pen", "hot-dogpen"))
+  sounds = "HH AA1 T D AO1 G P EH1 N"
+  with_sample(() => {
+    unlisted = explained("hot-\ndog-\npen", through: 4)
+    expect unlisted.starts_with(frustration(0, 1))
+    expect unlisted.contains("{unknown_heading}\n  hotdogpen\n")
+
+    add_lines("course/pronunciations.txt", "{first} {sounds}\n{second} {sounds}")
+    listed = explained("hot-\ndog-\npen", through: 4)
+    expect listed.starts_with(ready(1)) and listed.contains("\n{first}  decodable  ")
+  })
+}
+
+test "a page break wraps a word, unless it follows a line break" with scenarios {
+  with_listed("{leg_and_end}\nlegend L EH1 JH AH0 N D", () => {
+    expect explained("leg-\n\u{c}end", through: 4).starts_with(ready(2))
+
+    text = explained("leg-\u{c}end", through: 4)
+    expect text.starts_with(frustration(0, 1))
+    expect text.contains("Irregular, since no patterns fit\n  legend\n")
+  })
+}
+
+test "wicked is wick with an ending, but only while wick is listed" with scenarios {
+  with_listed("wicked W IH1 K AH0 D", () => {
+    expect explained("wicked", through: 12).lines().last() == "wicked  irregular"
+
+    add_lines("course/pronunciations.txt", "wick W IH1 K")
+    expect obstacle_lines(explained("wicked", through: 5)) == ["-ed (lesson 6) blocks 1 word"]
+    expect explained("wicked", through: 6).lines().last()
+      == "wicked  decodable  w=W  i=IH  ck=K  -ed=AH+D"
+  })
+}
+
+test "a control character in a name or a title is never printed" with scenarios {
+  with_tool(() => {
+    write_file("course/patterns.txt", "c c K\nk k K\nlong\u{7}a a_e EY")
+    write_file("course/lessons.txt", "Letters: c k\nMagic\u{1b}e: long\u{7}a")
+    write_file("course/pronunciations.txt", "cake K EY1 K")
+    text = explained("cake", through: 1)
+    expect not text.has('\u{7}') and not text.has('\u{1b}')
+    expect text.contains("\nBest next: lesson 2 (Magic�e) ")
+    expect obstacle_lines(text) == ["long�a (lesson 2) blocks 1 word"]
+    expect text.contains("\ncake  needs long�a  ")
+  })
+}
+
+test "a sight word that's pasted from a report with its count isn't known" with scenarios {
+  with_sample(() => {
+    text = explained("cake jake", through: 5, sight: "cake×3, jake")
+    expect text.starts_with(frustration(1, 2)) and text.contains(" 1  not taught yet\n")
+    expect text.lines().last_items(2)
+      == ["cake  needs long-a    c=K  a_e=EY  k=K", "jake  known by sight"]
+  })
+}

@@ -25,3 +25,12 @@ if [ -w /dev/full ]; then
   [ "$code" = 3 ]
   grep -F 'the output is incomplete' err
 fi
+
+# A course's file can't be a link to one outside its folder.
+mv course/lessons.txt elsewhere.txt
+ln -s ../elsewhere.txt course/lessons.txt
+code=0
+echo 'Cake!' | "$PROGRAM" --course course --through 2 > out 2> err || code=$?
+[ "$code" = 2 ]
+[ ! -s out ]
+grep -F 'lessons.txt' err
