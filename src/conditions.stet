@@ -1,5 +1,6 @@
 // Says where in a word a pattern applies.
 import unicode
+import ./characters { are_word_chars, is_consonant, is_vowel }
 import ./source { Line }
 import ./words
 
@@ -63,7 +64,7 @@ fn Choice.parse(text: Str, side: Side) -> Choice? {
     } else {
       (written, others) = unicode.split_prefix_where(rest, c => c != '[')
       letters = words.normalize(written)
-      if not words.is_letters(letters) { return none }
+      if not are_word_chars(letters) { return none }
       for byte in letters.bytes { slots.push(:exactly(byte)) }
       rest = others
     }
@@ -191,8 +192,8 @@ fn Choice.fits(self, letters: [u8]) -> Bool {
   for at, slot in @slots {
     is_match = match slot {
       :exactly(byte) => letters[at] == byte
-      :vowel => words.is_vowel(letters[at])
-      :consonant => words.is_consonant(letters[at])
+      :vowel => is_vowel(letters[at])
+      :consonant => is_consonant(letters[at])
     }
 
     if not is_match { return false }

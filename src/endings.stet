@@ -1,10 +1,11 @@
 // Takes the endings off a word, so that they can be checked apart from its base.
 part proofs/endings
 
+import ./characters { is_consonant, is_vowel }
 import ./lexicon { Lexicon }
 import ./patterns { Ending }
 import ./sound { Sound }
-import ./words { is_vowel }
+import ./words
 
 // The ways that an ending changes its base's spelling, as in hopped, hoping and cried. A lesson
 // teaches one by its label, as it does a pattern.
@@ -253,5 +254,5 @@ fn base_of(stem: Str, ending: Ending, change: SpellingChange?) -> Text? {
 
 fn undoubled(stem: Str) -> Str? {
   [.., before, last] = stem.bytes else return none
-  if before == last and words.is_consonant(last) { stem[..stem.size - 1] } else { none }
+  if before == last and is_consonant(last) { stem[..stem.size - 1] } else { none }
 }

@@ -1,10 +1,11 @@
 // The tutor's letter-to-sound patterns, whether or not they've been taught yet.
 import unicode
+import ./characters { are_word_chars }
 import ./conditions { Condition, parse_conditions }
 import ./endings { SpellingChange }
 import ./sound { Sound }
 import ./source { Line }
-import ./words { is_letters }
+import ./words
 
 // Whatever shares a name is taught together, so a pattern can't have a spelling change's. Nor
 // can it have a colon, which in a lesson ends the title.
@@ -130,9 +131,9 @@ fn cut_at_when(fields: [Str]) -> ([Str], Text?) {
 type Spelling = plain(Text) | split(Text, Text) | ending(Text)
 
 fn Spelling.parse(text: Str) -> Spelling? {
-  if is_letters(text) { return :plain(text) }
-  if text.strip_prefix("-") is some(letters) and is_letters(letters) { return :ending(letters) }
+  if are_word_chars(text) { return :plain(text) }
+  if text.strip_prefix("-") is some(letters) and are_word_chars(letters) { return :ending(letters) }
 
   (before, some(after)) = text.cut('_') else return none
-  if is_letters(before) and is_letters(after) { :split(before, after) } else { none }
+  if are_word_chars(before) and are_word_chars(after) { :split(before, after) } else { none }
 }

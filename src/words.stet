@@ -2,6 +2,7 @@
 part wraps
 
 import unicode
+import ./characters { is_accent, is_invisible, is_joiner, is_letter, is_mark, is_word_char }
 import ./lexicon { Lexicon }
 import ./source
 
@@ -165,41 +166,7 @@ fn forms(run: Str) -> List<Text> {
   [core, core + closing, opening + core, opening + core + closing]
 }
 
-fn is_joiner(c: Char) -> Bool { c is '-' | '.' }
-
-fn is_mark(c: Char) -> Bool { c == '\'' or is_joiner(c) }
-
-pub fn is_vowel(letter: u8) -> Bool { letter is 'a' | 'e' | 'i' | 'o' | 'u' | 'y' }
-
-pub fn is_consonant(letter: u8) -> Bool { letter is 'a'..='z' and not is_vowel(letter) }
-
-pub fn is_letters(text: Str) -> Bool { not text.is_empty() and text.chars.all(is_word_char) }
-
-// Digits and symbols are included, since a student has to read a numeral or an & too.
-pub fn is_word_char(c: Char) -> Bool {
-  c == '\'' or is_letter(c) or unicode.is_digit(c) or is_accent(c)
-}
-
-fn is_letter(c: Char) -> Bool {
-  unicode.is_letter(c) or is_read_aloud(c) or is_lost_letter(c)
-}
-
-fn is_accent(c: Char) -> Bool { unicode.category(c) is :nonspacing_mark | :spacing_mark }
-
-fn is_invisible(c: Char) -> Bool { unicode.is_default_ignorable(c) }
-
-fn is_read_aloud(symbol: Char) -> Bool {
-  match symbol {
-    '&' | '@' | '%' | '‰' | '°' | '§' => true
-    '<' | '>' | '|' | '~' => false  // In a story, these are layout and not mathematics.
-    else => unicode.category(symbol) is :currency_symbol | :math_symbol
-  }
-}
-
-// A wrong encoding, or a copy from a PDF, leaves one of these where a letter was.
-fn is_lost_letter(c: Char) -> Bool { c == '\u{fffd}' or unicode.category(c) is :private_use }
-
-// So may a control character, unless it's one of those that lay text out.
+// A control character stands where a letter was lost, unless it's one of those that lay text out.
 fn mark_lost_letters(text: Str) -> Text {
   unicode
     .split_where(text, c => unicode.category(c) is :control and not c.is_space())
