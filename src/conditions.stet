@@ -1,8 +1,9 @@
 // Says where in a word a pattern applies.
 import unicode
 import ./characters { are_word_chars, is_consonant, is_vowel }
+import ./marks
+import ./normal_form { normalize }
 import ./source { Line }
-import ./words
 
 // It holds if the letters on one side of a pattern fit any choice, or if it's negated, none.
 pub data Condition { side: Side, is_negated: Bool, choices: List<Choice> }
@@ -37,7 +38,7 @@ fn Condition.parse(text: Str, line: Line) -> Condition {
   var choices = List<Choice>()
   for written in rest[1..] {
     // This is how a forgotten comma shows.
-    if words.normalize(written) is "when" | "not" | "before" | "after" {
+    if normalize(written) is "when" | "not" | "before" | "after" {
       fail line.error(:reserved_choice(written))
     }
 
@@ -63,7 +64,7 @@ fn Choice.parse(text: Str, side: Side) -> Choice? {
       rest = others
     } else {
       (written, others) = unicode.split_prefix_where(rest, c => c != '[')
-      letters = words.normalize(written)
+      letters = normalize(written)
       if not are_word_chars(letters) { return none }
       for byte in letters.bytes { slots.push(:exactly(byte)) }
       rest = others
@@ -77,7 +78,7 @@ fn Choice.parse(text: Str, side: Side) -> Choice? {
 pub fn Context.of(base: Str, word: Str) -> Context {
   claim never panics
 
-  Context { letters: base.trim_end_chars("'"), breaks: words.breaks(word) }
+  Context { letters: base.trim_end_chars("'"), breaks: marks.breaks(word) }
 }
 
 // What it means for a pattern to be in place, when its letters are at `from..to`.

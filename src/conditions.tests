@@ -5,9 +5,9 @@ fn parsed(text: Str) -> List<Frozen<Condition>> { parse_conditions(text, Line { 
 // The pattern's letters are the ones in parentheses, as in "crum(b)".
 fn holds(conditions: Str, place: Str) -> Bool {
   word = place.replace("(", "").replace(")", "")
-  from = words.letters(place.cut('(').0 + "x").size - 1
-  to = words.letters(place.cut(')').0 + "x").size - 2
-  all_hold(parsed(conditions), Context.of(words.letters(word), word), from, to)
+  from = marks.to_sound_out(place.cut('(').0 + "x").size - 1
+  to = marks.to_sound_out(place.cut(')').0 + "x").size - 2
+  all_hold(parsed(conditions), Context.of(marks.to_sound_out(word), word), from, to)
 }
 
 test "a condition looks at the letters right next to the pattern" {

@@ -3,9 +3,9 @@ part proofs/endings
 
 import ./characters { is_consonant, is_vowel }
 import ./lexicon { Lexicon }
+import ./marks
 import ./patterns { Ending }
 import ./sound { Sound }
-import ./words
 
 // The ways that an ending changes its base's spelling, as in hopped, hoping and cried. A lesson
 // teaches one by its label, as it does a pattern.
@@ -91,8 +91,8 @@ spec fn can_take(
 spec fn is_listed(letters: [u8], sounds: [Sound], word: Str, lexicon: Lexicon) -> Bool {
   opaque
   any base: Text {
-    base.bytes == letters and any spelling in words.base_spellings(base, word) {
-      words.has_letters_of(spelling.bytes, letters)
+    base.bytes == letters and any spelling in marks.base_spellings(base, word) {
+      marks.has_letters_of(spelling.bytes, letters)
         and any listed in lexicon.pronunciations(spelling) { listed == sounds }
     }
   }
@@ -106,7 +106,7 @@ pub spec fn Breakdown.explains(
   endings: [Ending],
   lexicon: Lexicon,
 ) -> Bool {
-  spelled_with(@base.bytes, @suffixes) == words.letters(word).bytes
+  spelled_with(@base.bytes, @suffixes) == marks.to_sound_out(word).bytes
     and said_with(@sounds, @suffixes) == sounds
     and can_take(@base.bytes, @sounds, @suffixes, word, lexicon)
     and every suffix in @suffixes { endings.has(suffix.ending) }
@@ -126,7 +126,7 @@ pub fn breakdowns(
   }
 
   var found = List<Breakdown>()
-  var layer: List<Breakdown> = [Breakdown { base: words.letters(word), sounds, suffixes: [] }]
+  var layer: List<Breakdown> = [Breakdown { base: marks.to_sound_out(word), sounds, suffixes: [] }]
   spec var depth = 0  // How many suffixes each breakdown in the layer has.
   while not layer.is_empty() {
     invariant every breakdown in layer { breakdown.explains(word, sounds, endings, lexicon) }
@@ -216,7 +216,7 @@ fn Breakdown.shorter_bases(
 fn Breakdown.has_listed_base(self, word: Str, lexicon: Lexicon) -> Bool {
   claim result == is_listed(@base.bytes, @sounds, word, lexicon)
 
-  words.base_spellings(@base, word).any(spelling => lexicon.lists(spelling, @sounds))
+  marks.base_spellings(@base, word).any(spelling => lexicon.lists(spelling, @sounds))
 }
 
 fn Breakdown.without(self, ending: Ending, change: SpellingChange?) -> Breakdown? {

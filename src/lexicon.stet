@@ -1,8 +1,8 @@
 // The tutor's word list, with each word's pronunciations.
 import unicode
+import ./normal_form { normalize }
 import ./sound { Sound }
 import ./source
-import ./words
 
 pub type Lexicon {
   by_spelling: Map<Text, List<List<Sound>>>,
@@ -18,7 +18,7 @@ pub fn Lexicon.parse(file: Str) -> Lexicon fails source.BadLine {
     fields = unicode.words(line.text)
     [headword, _, ..] = fields else fail line.error(:incomplete_word)
 
-    spelling = words.normalize(without_number(headword))
+    spelling = normalize(without_number(headword))
     by_spelling.get_or_insert(spelling, []).push_unique(fields[1..].map(sound.parse))
     if spelling.has('-') {
       hyphenated.get_or_insert(spelling.replace("-", ""), []).push(spelling)
@@ -34,7 +34,7 @@ fn without_number(headword: Str) -> Str {
   if is_number { word } else { headword }
 }
 
-// These take a spelling in the form that `words.normalize` gives it.
+// These take a spelling in the form that `normalize` gives it.
 pub fn Lexicon.has(self, spelling: Str) -> Bool { not @pronunciations(spelling).is_empty() }
 
 pub fn Lexicon.lists(self, spelling: Str, sounds: [Sound]) -> Bool {

@@ -3,9 +3,9 @@ import unicode
 import ./characters { are_word_chars }
 import ./conditions { Condition, parse_conditions }
 import ./endings { SpellingChange }
+import ./normal_form { normalize }
 import ./sound { Sound }
 import ./source { Line }
-import ./words
 
 // Whatever shares a name is taught together, so a pattern can't have a spelling change's. Nor
 // can it have a colon, which in a lesson ends the title.
@@ -91,7 +91,7 @@ fn Patterns.add_line(edit self, line: Line) {
   [label, written, _, ..] = fields else fail line.error(:incomplete_pattern)
   if label.has(':') { fail line.error(:colon_in_name(label)) }
   name = Name.of(label) else fail line.error(:reserved_name(label))
-  spelling = Spelling.parse(words.normalize(written)) else fail line.error(:bad_spelling(written))
+  spelling = Spelling.parse(normalize(written)) else fail line.error(:bad_spelling(written))
 
   symbols = fields[2..]
   is_silent = symbols.has("silent")

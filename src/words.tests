@@ -95,7 +95,7 @@ test "a listed word's marks are never supplied for it" {
 
 test "every letter has to be accounted for, and so does an inner apostrophe" (parts: List<Sample>) {
   found = parts.map(word => word.found)
-  expect letters("'{found.join(each("-", "."))}.") == found.join("")
+  expect marks.to_sound_out("'{found.join(each("-", "."))}.") == found.join("")
 }
 
 // There are so few that a word often repeats one, and often has all of its parts listed.

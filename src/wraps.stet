@@ -59,7 +59,7 @@ fn rejoined(run: Str, lexicon: Lexicon) -> Text {
     lexicon.hyphenations(pieces.join("")).filter(listed => has_hyphens_between(listed, pieces))
   })
 
-  hyphenated.max_by(listed => bare_words(listed).size)
+  hyphenated.max_by(listed => bare_parts(listed).size)
     else unicode.split_where(run, c => c == open_hyphen).join("")
 }
 

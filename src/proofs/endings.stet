@@ -38,7 +38,7 @@ proof fn has_longer_base(
   said = shorter.sounds + first.ending.sounds
   if suffixes.is_empty() {
     // With no suffix left, it's the word itself.
-    longer = Breakdown { base: words.letters(word), sounds, suffixes }
+    longer = Breakdown { base: marks.to_sound_out(word), sounds, suffixes }
     prove longer.explains(word, sounds, endings, lexicon)
       and shorter.refines(longer, word, endings, lexicon)
   } else {
