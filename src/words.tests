@@ -1,3 +1,4 @@
+import unicode
 import ./helpers { names }
 
 fn listing(listed: Str) -> Lexicon {
