@@ -13,32 +13,73 @@ table Input      | path: Str                   | contents: Str {
   story          | "story"                     | story
 }
 
-fn with_tool(scene: fn()) {
+fn with_tiny_course(scene: fn()) {
   files = Input.all.map(input => (input.path, input.contents.bytes))
   scenarios.run(main, autostart: false, files: files, scene)
+}
+
+const sample: [(Str, [u8])] = embed "../sample/"
+
+fn with_sample(scene: fn()) { scenarios.run(main, autostart: false, files: sample, scene) }
+
+fn write_course(patterns: Str, lessons: Str, words: Str) {
+  write_file("course/patterns.txt", patterns)
+  write_file("course/lessons.txt", lessons)
+  write_file("course/pronunciations.txt", words)
+}
+
+fn contents_of(path: Str) -> Text { read_file(path) else panic("the course has this file") }
+
+fn add_lines(path: Str, lines: Str) { write_file(path, "{contents_of(path)}{lines}\n") }
+
+fn add_words(lines: Str) { add_lines("course/pronunciations.txt", lines) }
+
+// Returns what the command prints for the passage, which it mustn't refuse.
+fn judged(passage: Str, options: Str, sight: Str = "") -> Text {
+  write_file("sight", sight)
+  outcome = run_command("--course course --sight sight {options}", input: passage)
+  expect outcome.exit_code == 0 and outcome.stderr.is_empty()
+  outcome.stdout
 }
 
 fn refusal(exit_code: u8, message: Str) -> CommandResult {
   CommandResult { exit_code, stderr: "readable: {message}\n" }
 }
 
+// These two return how a report in that band begins.
+fn frustration(readable: Int, total: Int) -> Text {
+  "Band: frustration (too hard for now)\nReadable: {readable} of {total.with_noun("word")} "
+}
+
+fn ready(total: Int) -> Text {
+  "Band: ready (every word can be read)\nReadable: {total} of {total.with_noun("word")} "
+}
+
+const irregular_heading = "Irregular, since no patterns fit"
+const out_of_place_heading = "Irregular, since a pattern is out of place"
+const unknown_heading = "Unknown, since the pronunciation list lacks them"
+
+fn obstacle_lines(text: Str) -> List<Str> {
+  text.lines().filter_map(line => line.strip_prefix("Obstacle: "))
+}
+
 test "a passage is read from a file or from standard input" with scenarios {
   expected = CommandResult { stdout: report.of_passage(assessed(story, through: 1, sight: "the")) }
-  with_tool(() => {
+  with_tiny_course(() => {
     expect run_command("--course course --through 1 --sight sight story") == expected
     expect run_command("--course course --through 1 --sight sight", input: story) == expected
   })
 }
 
 test "the alignments follow the report when they're asked for" with scenarios {
-  with_tool(() => {
+  with_tiny_course(() => {
     outcome = run_command("--course course --through 1 --explain", input: "mat")
     expect outcome.stdout.ends_with("0  unknown\n\nmat  decodable  m=M  a=AE  t=T\n")
   })
 }
 
 test "teaching the suggested lesson gives what was promised" with scenarios {
-  with_tool(() => {
+  with_tiny_course(() => {
     before = run_command("--course course --through 1", input: "tap mash mash tip").stdout
     expect before.contains("lesson 3 (Digraphs) unlocks 2 words, to reach 75%")
     after = run_command("--course course --through 1 --also 3", input: "tap mash mash tip").stdout
@@ -47,7 +88,7 @@ test "teaching the suggested lesson gives what was promised" with scenarios {
 }
 
 test "a wrong lesson, file or passage is refused" with scenarios {
-  with_tool(() => {
+  with_tiny_course(() => {
     expect run_command("--course course --through 6 story")
       == refusal(2, "there's no lesson 6 in a sequence of 5")
     expect run_command("--course course --through 1 x")
@@ -59,7 +100,7 @@ test "a wrong lesson, file or passage is refused" with scenarios {
 }
 
 test "a mistake in the course is reported with its file and line" with scenarios {
-  with_tool(() => {
+  with_tiny_course(() => {
     write_file("course/lessons.txt", "One: m\nTwo: zh")
     expect run_command("--course course --through 1 story")
       == refusal(1, "lessons.txt, line 2: no pattern is named zh")
@@ -74,7 +115,7 @@ test "a damaged file gets a report or a refusal, and never a crash" (
   var damaged = copy input.contents.bytes
   at = Int(position) % damaged.size
   if new_byte is some(byte) { damaged[at] = byte } else { damaged.truncate(at) }
-  with_tool(() => {
+  with_tiny_course(() => {
     write_file(input.path, damaged)
     outcome = run_command("--course course --through 1 --sight sight story")
     if outcome.exit_code == 0 {
@@ -86,10 +127,8 @@ test "a damaged file gets a report or a refusal, and never a crash" (
   })
 }
 
-const sample: [(Str, [u8])] = embed "../sample/"
-
 test "the sample story gets easier with each lesson that it uses" with scenarios {
-  scenarios.run(main, autostart: false, files: sample, () => {
+  with_sample(() => {
     for (through, readable) in [(0, 8), (5, 31), (6, 32), (7, 39), (9, 41), (12, 42)] {
       outcome = run_command("--course course --sight sight.txt --through {through} story.txt")
       expect outcome.stdout.contains("Readable: {readable} of 44 words")
@@ -98,7 +137,7 @@ test "the sample story gets easier with each lesson that it uses" with scenarios
 }
 
 test "the tutor is asked to check wind until both ways to say it are taught" with scenarios {
-  scenarios.run(main, autostart: false, files: sample, () => {
+  with_sample(() => {
     expect run_command("--course course --through 11 story.txt").stdout
       .ends_with("isn't decodable\n  wind\n")
     expect not run_command("--course course --through 12 story.txt").stdout.contains("wind")
@@ -106,7 +145,7 @@ test "the tutor is asked to check wind until both ways to say it are taught" wit
 }
 
 test "a word that's listed with its hyphen, period or apostrophe is found" with scenarios {
-  with_tool(() => {
+  with_tiny_course(() => {
     listed = "tip-tap T IH P T AE P\nMr. M IH S T ER\n'im IH M\nmat M AE T"
     write_file("course/pronunciations.txt", listed)
     write_file("sight", "Mr.")
@@ -135,37 +174,17 @@ const more_words = """
   dam         D AE1 M
   """
 
-// Runs a scene on the sample course, with more words and a pattern that's in no lesson.
-fn with_larger_sample(scene: fn()) {
-  scenarios.run(main, autostart: false, files: sample, () => {
-    enlarge_sample()
-    scene()
-  })
-}
-
+// Gives the sample more words, and a pattern that's in no lesson.
 fn enlarge_sample() {
   add_lines("course/patterns.txt", "am am AE M")
-  add_lines("course/pronunciations.txt", more_words)
-}
-
-fn add_lines(path: Str, lines: Str) {
-  before = read_file(path) else panic("the sample has this file")
-  write_file(path, "{before}{lines}\n")
-}
-
-fn explained(passage: Str, through: Int, sight: Str = "") -> Text {
-  write_file("sight", sight)
-  run_command("--course course --through {through} --sight sight --explain", input: passage).stdout
-}
-
-fn obstacle_lines(text: Str) -> List<Str> {
-  text.lines().filter_map(line => line.strip_prefix("Obstacle: "))
+  add_words(more_words)
 }
 
 test "a joined sight word doesn't count for its parts" with scenarios {
-  with_larger_sample(() => {
-    text = explained("His T-shirt. His shirt.", through: 4, sight: "T-shirt")
-    expect text.starts_with("Band: frustration (too hard for now)\nReadable: 3 of 4 words")
+  with_sample(() => {
+    enlarge_sample()
+    text = judged("His T-shirt. His shirt.", "--through 4 --explain", sight: "T-shirt")
+    expect text.starts_with(frustration(3, 4))
     expect text.contains("2  decodable\n  1  known by sight\n")
     expect text.lines().last_items(3) == [
       "his      decodable       h=HH  i=IH  s=Z",
@@ -176,9 +195,10 @@ test "a joined sight word doesn't count for its parts" with scenarios {
 }
 
 test "a joined sight word that isn't listed counts for nothing" with scenarios {
-  with_larger_sample(() => {
-    text = explained("a.m. a big-dog", through: 0, sight: "a.m. big-dog")
-    expect text.starts_with("Band: frustration (too hard for now)\nReadable: 1 of 4 words")
+  with_sample(() => {
+    enlarge_sample()
+    text = judged("a.m. a big-dog", "--through 0 --explain", sight: "a.m. big-dog")
+    expect text.starts_with(frustration(1, 4))
     expect text.lines().last_items(4) == [
       "a.m.  known by sight",
       "a     irregular",
@@ -189,26 +209,29 @@ test "a joined sight word that isn't listed counts for nothing" with scenarios {
 }
 
 test "a listed joined word counts once, though its parts are listed too" with scenarios {
-  with_larger_sample(() => {
-    text = explained("Hot-dog, big-dog, hot--dog.", through: 2)
-    expect text.starts_with("Band: ready (every word can be read)\nReadable: 5 of 5 words")
+  with_sample(() => {
+    enlarge_sample()
+    text = judged("Hot-dog, big-dog, hot--dog.", "--through 2 --explain")
+    expect text.starts_with(ready(5))
     expect text.lines().last_items(4).map(row => row.cut(' ').0) == ["hot-dog", "big", "dog", "hot"]
   })
 }
 
 test "a joined word takes an ending" with scenarios {
-  with_larger_sample(() => {
-    early = explained("zig-zagged", through: 6)
+  with_sample(() => {
+    enlarge_sample()
+    early = judged("zig-zagged", "--through 6 --explain")
     expect early.contains("1  not taught yet\n") and early.contains("Best next: lesson 9 ")
     expect obstacle_lines(early) == ["doubling (lesson 9) blocks 1 word"]
-    expect explained("zig-zagged", through: 9).lines().last()
+    expect judged("zig-zagged", "--through 9 --explain").lines().last()
       == "zig-zagged  decodable  z=Z  i=IH  g=G  z=Z  a=AE  g=G  (doubling)  -ed=D"
   })
 }
 
 test "the student knows the words of both sight files" with scenarios {
   files = each("--sight class --sight own", "--sight own --sight class")
-  with_larger_sample(() => {
+  with_sample(() => {
+    enlarge_sample()
     write_file("class", "a the")
     write_file("own", "said")
     text = run_command("--course course --through 12 {files} story.txt").stdout
@@ -226,7 +249,8 @@ test "the student knows the words of both sight files" with scenarios {
 
 test "there's no report if either sight file can't be read" with scenarios {
   files = each("--sight lost --sight sight.txt", "--sight sight.txt --sight lost")
-  with_larger_sample(() => {
+  with_sample(() => {
+    enlarge_sample()
     expect run_command("--course course --through 12 {files} story.txt")
       == refusal(2, "\"lost\": no such file or folder")
   })
@@ -236,7 +260,7 @@ type SightWord = the | tap | mat | ship
 type SightFiles = List<List<SightWord>> where it.size <= 5
 
 test "each sight file adds its words to those of the others" (files: SightFiles) with scenarios {
-  with_tool(() => {
+  with_tiny_course(() => {
     var command = "--course course --through 0", known = Set<SightWord>()
     for at, listed in files {
       // With no line break after it, this comment would swallow a file that was joined on.
@@ -250,8 +274,9 @@ test "each sight file adds its words to those of the others" (files: SightFiles)
 }
 
 test "a word that lesson 1 unlocks has only that lesson's obstacles" with scenarios {
-  with_larger_sample(() => {
-    text = explained("dam", through: 0)
+  with_sample(() => {
+    enlarge_sample()
+    text = judged("dam", "--through 0 --explain")
     expect obstacle_lines(text) == [
       "d (lesson 1) blocks 1 word",
       "short-a (lesson 1) blocks 1 word",
@@ -262,8 +287,9 @@ test "a word that lesson 1 unlocks has only that lesson's obstacles" with scenar
 }
 
 test "obstacles follow the lessons' order, even if a later one is the best next" with scenarios {
-  with_larger_sample(() => {
-    text = explained("old", through: 1)
+  with_sample(() => {
+    enlarge_sample()
+    text = judged("old", "--through 1 --explain")
     expect obstacle_lines(text) == ["open-o (lesson 8) blocks 1 word", "l (lesson 2) blocks 1 word"]
     expect text.contains("Best next: lesson 12 ")
   })
@@ -273,7 +299,7 @@ type SampleChange = unchanged | larger | more_conditions
 
 test "the sample story's report is the one in the README" with scenarios {
   change = each(SampleChange.all)
-  scenarios.run(main, autostart: false, files: sample, () => {
+  with_sample(() => {
     match change {
       :unchanged => {}
       :larger => enlarge_sample()
@@ -344,52 +370,47 @@ fn add_conditions() {
   add_lines("course/patterns.txt", "soft-c c S when before e i y")
   add_lines("course/patterns.txt", "quiet-k k silent when after [start], before n")
   add_lines("course/lessons.txt", "Soft c and kn: soft-c quiet-k")
-  add_lines("course/pronunciations.txt", words_for_conditions)
+  add_words(words_for_conditions)
 }
-
-fn with_conditions(scene: fn()) {
-  scenarios.run(main, autostart: false, files: sample, () => {
-    add_conditions()
-    scene()
-  })
-}
-
-const out_of_place = "Irregular, since a pattern is out of place"
 
 test "a story with fork and for waits for Bossy r" with scenarios {
-  with_conditions(() => {
-    text = explained("His dog got a fork for Jake.", through: 7, sight: "a")
-    expect text.starts_with("Band: frustration (too hard for now)\nReadable: 5 of 7 words")
+  with_sample(() => {
+    add_conditions()
+    text = judged("His dog got a fork for Jake.", "--through 7 --explain", sight: "a")
+    expect text.starts_with(frustration(5, 7))
     expect obstacle_lines(text) == ["or (lesson 11) blocks 2 words"]
     expect text.contains("blocks 2 words\n  fork, for\n") and text.contains("Best next: lesson 11 ")
-    expect explained("His dog got a fork for Jake.", through: 11, sight: "a")
-      .starts_with("Band: ready")
+    expect judged("His dog got a fork for Jake.", "--through 11 --explain", sight: "a")
+      .starts_with(ready(7))
   })
 }
 
 test "rabbit doesn't pass by the silent b of crumb, and has its own heading" with scenarios {
-  with_conditions(() => {
-    text = explained("crumb crumbs rabbit said", through: 12)
-    expect text.contains("Readable: 2 of 4 words") and text.contains(" 2  irregular\n")
-    expect text.contains("Irregular, since no patterns fit\n  said\n\n{out_of_place}\n  rabbit\n\n")
+  with_sample(() => {
+    add_conditions()
+    text = judged("crumb crumbs rabbit said", "--through 12 --explain")
+    expect text.starts_with(frustration(2, 4)) and text.contains(" 2  irregular\n")
+    expect text.contains("{irregular_heading}\n  said\n\n{out_of_place_heading}\n  rabbit\n\n")
     expect text.contains("\nrabbit  out of place  r=R  a=AE  b=B  b=silent!  i=IH  t=T\n")
 
-    known = explained("crumb crumbs rabbit said", through: 12, sight: "rabbit")
-    expect known.contains("Readable: 3 of 4 words") and not known.contains("out of place")
+    known = judged("crumb crumbs rabbit said", "--through 12 --explain", sight: "rabbit")
+    expect known.starts_with(frustration(3, 4)) and not known.contains("out of place")
   })
 }
 
 test "the words that are out of place come before the unknown ones" with scenarios {
-  with_conditions(() => {
-    expect explained("Giles rabbit rabbit", through: 0)
-      .contains("{out_of_place}\n  rabbit×2\n\nUnknown, since")
+  with_sample(() => {
+    add_conditions()
+    expect judged("Giles rabbit rabbit", "--through 0 --explain")
+      .contains("{out_of_place_heading}\n  rabbit×2\n\nUnknown, since")
   })
 }
 
 test "another line for a pattern lets in the word that was out of place" with scenarios {
-  with_conditions(() => {
-    text = explained("robot old most", through: 8)
-    expect text.contains("Readable: 1 of 3 words")
+  with_sample(() => {
+    add_conditions()
+    text = judged("robot old most", "--through 8 --explain")
+    expect text.starts_with(frustration(1, 3))
     expect obstacle_lines(text) == ["old (lesson 12) blocks 1 word"]
     expect text.lines().last_items(3) == [
       "robot  decodable     r=R  o=OW  b=B  o=AA  t=T",
@@ -398,28 +419,30 @@ test "another line for a pattern lets in the word that was out of place" with sc
     ]
 
     add_lines("course/patterns.txt", "open-o o OW when before st[end]")
-    later = explained("robot old most", through: 8)
-    expect later.contains("Readable: 2 of 3 words")
+    later = judged("robot old most", "--through 8 --explain")
+    expect later.starts_with(frustration(2, 3))
     expect later.contains("\nrobot  decodable") and later.contains("\nmost   decodable")
   })
 }
 
 test "conditions see the base of named and racing" with scenarios {
-  with_conditions(() => {
-    early = explained("name named", through: 7)
+  with_sample(() => {
+    add_conditions()
+    early = judged("name named", "--through 7 --explain")
     expect early.contains("\nname   decodable") and early.contains("\nnamed  needs drop-e  ")
     expect obstacle_lines(early) == ["drop-e (lesson 9) blocks 1 word"]
-    expect obstacle_lines(explained("race racing", through: 12))
+    expect obstacle_lines(judged("race racing", "--through 12 --explain"))
       == ["soft-c (lesson 13) blocks 2 words"]
-    expect explained("name named race racing", through: 13).contains(" 4  decodable\n")
+    expect judged("name named race racing", "--through 13 --explain").contains(" 4  decodable\n")
   })
 }
 
 test "a hyphen is an end and a start, even in a base that's listed without it" with scenarios {
-  with_conditions(() => {
-    text = explained("knot slip-knot slipknot co-starred costar", through: 13)
+  with_sample(() => {
+    add_conditions()
+    text = judged("knot slip-knot slipknot co-starred costar", "--through 13 --explain")
     expect text.contains("Readable: 3 of 5 words (60%)\n  3  decodable\n")
-    expect text.contains("{out_of_place}\n  slipknot, costar\n")
+    expect text.contains("{out_of_place_heading}\n  slipknot, costar\n")
   })
 }
 
@@ -441,9 +464,10 @@ test "a mistake in a condition is reported with its file and line" with scenario
     ("soft-g g JH when before [end]e", "[end]e {no_choice}"),
     ("soft-g g JH when before [vowels]", "[vowels] {no_choice}"),
   )
-  with_conditions(() => {
+  with_sample(() => {
+    add_conditions()
     add_lines("course/patterns.txt", line)
-    number = (read_file("course/patterns.txt") else "").lines().size
+    number = contents_of("course/patterns.txt").lines().size
     expect run_command("--course course --through 1 story.txt")
       == refusal(1, "patterns.txt, line {number}: {message}")
   })
@@ -451,16 +475,9 @@ test "a mistake in a condition is reported with its file and line" with scenario
 
 const cake_story = "Jake baked the cake. The dog ate the cake, and the ducks got the cake."
 
-fn with_sample(scene: fn()) { scenarios.run(main, autostart: false, files: sample, scene) }
-
-// The sample's sight words are "a" and "the".
-fn judged(passage: Str, options: Str) -> CommandResult {
-  run_command("--course course --sight sight.txt {options}", input: passage)
-}
-
 test "the preview comes between the best next lesson and the first obstacle" with scenarios {
   with_sample(() => {
-    expect judged(cake_story, "--through 5 --preview 2").stdout == """
+    expect judged(cake_story, "--through 5 --preview 2", sight: "a the") == """
       Band: frustration (too hard for now)
       Readable: 9 of 15 words (60%)
         4  decodable
@@ -488,7 +505,7 @@ test "the preview comes between the best next lesson and the first obstacle" wit
 
 test "the sample story's preview is the one in the README" with scenarios {
   with_sample(() => {
-    expect judged("", "--through 5 --preview 2 story.txt").stdout.contains(
+    expect judged("", "--through 5 --preview 2 story.txt", sight: "a the").contains(
       "\nPreview these to gain 5 words, and reach 81% (frustration)\n  cake×3, jake×2\n\n"
     )
   })
@@ -496,11 +513,11 @@ test "the sample story's preview is the one in the README" with scenarios {
 
 test "the preview grows with N, until no more words would help" with scenarios {
   with_sample(() => {
-    expect judged(cake_story, "--through 5 --preview 3").stdout.contains(
+    expect judged(cake_story, "--through 5 --preview 3", sight: "a the").contains(
       "\nPreview these to gain 5 words, and reach 93% (instructional)\n  cake×3, jake, baked\n\n"
     )
     for limit in ["9", "+9", "99999999999999999999"] {
-      expect judged(cake_story, "--through 5 --preview {limit}").stdout.contains(
+      expect judged(cake_story, "--through 5 --preview {limit}", sight: "a the").contains(
         "\nPreview these to gain 6 words, and reach 100% (ready)\n  cake×3, jake, baked, ate\n\n"
       )
     }
@@ -509,22 +526,26 @@ test "the preview grows with N, until no more words would help" with scenarios {
 
 test "a lesson that was taught out of order leaves less to preview" with scenarios {
   with_sample(() => {
-    expect judged(cake_story, "--through 5 --also 7 --preview 2").stdout
+    expect judged(cake_story, "--through 5 --also 7 --preview 2", sight: "a the")
       .contains("\nPreview these to gain 1 word, and reach 100% (ready)\n  baked\n\n")
   })
 }
 
 test "previewing bake doesn't gain baked" with scenarios {
   with_sample(() => {
-    expect judged("baked bake bake", "--through 5 --preview 1").stdout
+    expect judged("baked bake bake", "--through 5 --preview 1", sight: "a the")
       .contains("\nPreview these to gain 2 words, and reach 66% (frustration)\n  bake×2\n\n")
   })
 }
 
 test "words that are irregular or out of place can be previewed" with scenarios {
   with_sample(() => {
-    add_lines("course/pronunciations.txt", "rabbit R AE1 B IH0 T")
-    expect judged("Jake said stop, rabbit, stop, rabbit!", "--through 12 --preview 2").stdout
+    add_words("rabbit R AE1 B IH0 T")
+    expect judged(
+      "Jake said stop, rabbit, stop, rabbit!",
+      "--through 12 --preview 2",
+      sight: "a the",
+    )
       .contains("""
         No one lesson would unlock a word.
 
@@ -538,18 +559,18 @@ test "words that are irregular or out of place can be previewed" with scenarios 
 
 test "a passage that's ready has no word to preview" with scenarios {
   with_sample(() => {
-    plain = judged(cake_story, "--through 9").stdout
-    expect plain.starts_with("Band: ready") and plain.ends_with("0  unknown\n")
-    expect judged(cake_story, "--through 9 --preview 3")
-      == CommandResult { stdout: "{plain}\nNo word to preview.\n" }
+    plain = judged(cake_story, "--through 9", sight: "a the")
+    expect plain.starts_with(ready(15)) and plain.ends_with("0  unknown\n")
+    expect judged(cake_story, "--through 9 --preview 3", sight: "a the")
+      == "{plain}\nNo word to preview.\n"
   })
 }
 
 test "nor has one whose only hard word is unknown" with scenarios {
   with_sample(() => {
-    plain = judged("Giles got up.", "--through 9 --explain").stdout
+    plain = judged("Giles got up.", "--through 9 --explain", sight: "a the")
     expect plain.contains("unlock a word.\n\nUnknown, since")
-    expect judged("Giles got up.", "--through 9 --explain --preview 3").stdout
+    expect judged("Giles got up.", "--through 9 --explain --preview 3", sight: "a the")
       == plain.replace("\nUnknown, since", "\nNo word to preview.\n\nUnknown, since")
   })
 }
@@ -557,53 +578,40 @@ test "nor has one whose only hard word is unknown" with scenarios {
 test "there's no report unless N is a whole number from 1 up" with scenarios {
   limit = each("0", "-1", "two", "1.5", "00", "+", "++1", "-99999999999999999999")
   with_sample(() => {
-    expect judged(cake_story, "--through 5 --preview {limit}")
+    expect run_command("--course course --through 5 --preview {limit}", input: cake_story)
       == refusal(2, "--preview has to be a whole number from 1 up (see --help)")
   })
 }
 
-fn with_listed(lines: Str, scene: fn()) {
-  with_sample(() => {
-    add_lines("course/pronunciations.txt", lines)
-    scene()
-  })
-}
-
-fn frustration(readable: Int, total: Int) -> Text {
-  "Band: frustration (too hard for now)\nReadable: {readable} of {total.with_noun("word")} "
-}
-
-fn ready(total: Int) -> Text {
-  "Band: ready (every word can be read)\nReadable: {total} of {total.with_noun("word")} "
-}
-
-const unknown_heading = "Unknown, since the pronunciation list lacks them"
 const leg_and_end = "leg L EH1 G\nend EH1 N D"
 
 test "a word that's wrapped at a line's end is judged whole, listed or not" with scenarios {
   passage = "His big leg{each("-\n", "\u{ad}\n", "- \r\n ")}end."
-  with_listed(leg_and_end, () => {
-    unlisted = explained(passage, through: 4)
+  with_sample(() => {
+    add_words(leg_and_end)
+    unlisted = judged(passage, "--through 4 --explain")
     expect unlisted.starts_with(frustration(2, 3))
     expect unlisted.contains("{unknown_heading}\n  legend\n")
 
-    add_lines("course/pronunciations.txt", "legend L EH1 JH AH0 N D")
-    listed = explained(passage, through: 4)
+    add_words("legend L EH1 JH AH0 N D")
+    listed = judged(passage, "--through 4 --explain")
     expect listed.starts_with(frustration(2, 3))
-    expect listed.contains("Irregular, since no patterns fit\n  legend\n")
+    expect listed.contains("{irregular_heading}\n  legend\n")
   })
 }
 
 test "a dash, a loose hyphen or a blank line wraps no word" with scenarios {
   passage = each("leg--\nend", "leg -\nend", "leg-\n\nend")
-  with_listed("{leg_and_end}\nlegend L EH1 JH AH0 N D", () => {
-    expect explained(passage, through: 4).starts_with(ready(2))
+  with_sample(() => {
+    add_words("{leg_and_end}\nlegend L EH1 JH AH0 N D")
+    expect judged(passage, "--through 4 --explain").starts_with(ready(2))
   })
 }
 
 test "a joined sight word that's wrapped at its hyphen doesn't count for its parts" with scenarios {
-  with_listed("hot HH AA1 T\nhot-dog HH AA1 T D AO1 G", () => {
-    text = explained("hot-\ndog dog", through: 0, sight: "hot-\ndog")
+  with_sample(() => {
+    add_words("hot HH AA1 T\nhot-dog HH AA1 T D AO1 G")
+    text = judged("hot-\ndog dog", "--through 0 --explain", sight: "hot-\ndog")
     expect text.starts_with(frustration(1, 2))
     expect text.lines().last_items(2)
       == ["hot-dog  known by sight", "dog      needs d short-o g  d=D  o=AO  g=G"]
@@ -613,56 +621,62 @@ test "a joined sight word that's wrapped at its hyphen doesn't count for its par
 const ee_words = "we W IY1\nbe B IY1\nbee B IY1\nweed W IY1 D\nbees B IY1 Z"
 
 test "weed and bees wait for ee, though we and be are listed" with scenarios {
-  with_listed(ee_words, () => {
+  with_sample(() => {
+    add_words(ee_words)
     for through in [8, 9] {
-      text = explained("His weed. His bees.", through)
+      text = judged("His weed. His bees.", "--through {through} --explain")
       expect text.starts_with(frustration(2, 4))
       expect obstacle_lines(text) == ["ee (lesson 10) blocks 2 words"]
     }
 
-    expect explained("His weed. His bees.", through: 10).starts_with(ready(4))
+    expect judged("His weed. His bees.", "--through 10 --explain").starts_with(ready(4))
   })
 }
 
 test "an ending that begins with e still follows another vowel, or a dropped e" with scenarios {
-  with_listed("go G OW1\ngoes G OW1 Z", () => {
-    expect explained("goes", through: 8).starts_with(ready(1))
-    expect explained("baked", through: 9).starts_with(ready(1))
+  with_sample(() => {
+    add_words("go G OW1\ngoes G OW1 Z")
+    expect judged("goes", "--through 8 --explain").starts_with(ready(1))
+    expect judged("baked", "--through 9 --explain").starts_with(ready(1))
   })
 }
 
 test "a letter that's lost as a control character leaves its word unknown" with scenarios {
-  with_listed("pat P AE1 T", () => {
-    text = explained("His pat\u{1a} fell.", through: 4)
+  with_sample(() => {
+    add_words("pat P AE1 T")
+    text = judged("His pat\u{1a} fell.", "--through 4 --explain")
     expect text.starts_with(frustration(2, 3)) and text.contains("{unknown_heading}\n  pat�\n")
     for space in ["\t", "\u{c}"] {
-      expect explained("His pat{space} fell.", through: 4).starts_with(ready(3))
+      expect judged("His pat{space} fell.", "--through 4 --explain").starts_with(ready(3))
     }
   })
 }
 
 test "a damaged flour isn't our, in a passage or among the sight words" with scenarios {
   damaged = "{each("\u{1d}", "\u{0}")}our"
-  with_listed("our AW1 ER0", () => {
-    text = explained("His {damaged}.", through: 4, sight: "our")
+  with_sample(() => {
+    add_words("our AW1 ER0")
+    text = judged("His {damaged}.", "--through 4 --explain", sight: "our")
     expect text.starts_with(frustration(1, 2)) and text.contains("{unknown_heading}\n  �our\n")
 
-    whole = explained("His our.", through: 4, sight: damaged)
+    whole = judged("His our.", "--through 4 --explain", sight: damaged)
     expect whole.starts_with(frustration(1, 2))
-    expect whole.contains("Irregular, since no patterns fit\n  our\n")
+    expect whole.contains("{irregular_heading}\n  our\n")
   })
 }
 
 fn write_cat_course(soft_c: Str, title: Str) {
-  write_file("course/patterns.txt", "c c K\n{soft_c} c S\na a AE\nt t T")
-  write_file("course/lessons.txt", "{title}: {soft_c} a t\nHard c: c")
-  write_file("course/pronunciations.txt", "cat K AE T")
+  write_course(
+    patterns: "c c K\n{soft_c} c S\na a AE\nt t T",
+    lessons: "{title}: {soft_c} a t\nHard c: c",
+    words: "cat K AE T",
+  )
 }
 
 test "a pattern with a colon in its name is refused, with its line and the reason" with scenarios {
   name = each("soft:c", "u:", ":")
   reason = "a lesson would take all that comes before it for its title"
-  with_tool(() => {
+  with_tiny_course(() => {
     write_cat_course(name, title: "Soft c")
     expect run_command("--course course --through 1", input: "cat")
       == refusal(1, "patterns.txt, line 2: the name {name} can't have a colon, since {reason}")
@@ -670,22 +684,18 @@ test "a pattern with a colon in its name is refused, with its line and the reaso
 }
 
 test "a lesson's title may have a colon" with scenarios {
-  with_tool(() => {
+  with_tiny_course(() => {
     write_cat_course("soft-c", title: "Unit 1: Soft c")
-    expect explained("cat", through: 1).starts_with(frustration(0, 1))
-    expect explained("cat", through: 2).starts_with(ready(1))
+    expect judged("cat", "--through 1 --explain").starts_with(frustration(0, 1))
+    expect judged("cat", "--through 2 --explain").starts_with(ready(1))
   })
 }
 
 test "--also may be repeated, in any order, and may name a lesson again" with scenarios {
   with_sample(() => {
-    expect run_command(
-      "--course course --through 5 --also 7 --also 6",
-      input: "Jake jumped.",
-    ).stdout.starts_with(ready(2))
+    expect judged("Jake jumped.", "--through 5 --also 7 --also 6").starts_with(ready(2))
 
-    options = "--through 5 --also 7 --also 7 --also 3"
-    text = run_command("--course course {options}", input: "Jake jumped.").stdout
+    text = judged("Jake jumped.", "--through 5 --also 7 --also 7 --also 3")
     expect text.starts_with(frustration(1, 2))
     expect obstacle_lines(text) == ["-ed (lesson 6) blocks 1 word"]
   })
@@ -695,43 +705,48 @@ test "a word that's wrapped twice is the first listed of two with as many hyphen
   (first, second) = each(("hot-dogpen", "hotdog-pen"), ("hotdog-pen", "hot-dogpen"))
   sounds = "HH AA1 T D AO1 G P EH1 N"
   with_sample(() => {
-    unlisted = explained("hot-\ndog-\npen", through: 4)
+    unlisted = judged("hot-\ndog-\npen", "--through 4 --explain")
     expect unlisted.starts_with(frustration(0, 1))
     expect unlisted.contains("{unknown_heading}\n  hotdogpen\n")
 
-    add_lines("course/pronunciations.txt", "{first} {sounds}\n{second} {sounds}")
-    listed = explained("hot-\ndog-\npen", through: 4)
+    add_words("{first} {sounds}\n{second} {sounds}")
+    listed = judged("hot-\ndog-\npen", "--through 4 --explain")
     expect listed.starts_with(ready(1)) and listed.contains("\n{first}  decodable  ")
   })
 }
 
 test "a page break wraps a word, unless it follows a line break" with scenarios {
-  with_listed("{leg_and_end}\nlegend L EH1 JH AH0 N D", () => {
-    expect explained("leg-\n\u{c}end", through: 4).starts_with(ready(2))
+  with_sample(() => {
+    add_words("{leg_and_end}\nlegend L EH1 JH AH0 N D")
+    expect judged("leg-\n\u{c}end", "--through 4 --explain").starts_with(ready(2))
 
-    text = explained("leg-\u{c}end", through: 4)
+    text = judged("leg-\u{c}end", "--through 4 --explain")
     expect text.starts_with(frustration(0, 1))
-    expect text.contains("Irregular, since no patterns fit\n  legend\n")
+    expect text.contains("{irregular_heading}\n  legend\n")
   })
 }
 
 test "wicked is wick with an ending, but only while wick is listed" with scenarios {
-  with_listed("wicked W IH1 K AH0 D", () => {
-    expect explained("wicked", through: 12).lines().last() == "wicked  irregular"
+  with_sample(() => {
+    add_words("wicked W IH1 K AH0 D")
+    expect judged("wicked", "--through 12 --explain").lines().last() == "wicked  irregular"
 
-    add_lines("course/pronunciations.txt", "wick W IH1 K")
-    expect obstacle_lines(explained("wicked", through: 5)) == ["-ed (lesson 6) blocks 1 word"]
-    expect explained("wicked", through: 6).lines().last()
+    add_words("wick W IH1 K")
+    expect obstacle_lines(judged("wicked", "--through 5 --explain"))
+      == ["-ed (lesson 6) blocks 1 word"]
+    expect judged("wicked", "--through 6 --explain").lines().last()
       == "wicked  decodable  w=W  i=IH  ck=K  -ed=AH+D"
   })
 }
 
 test "a control character in a name or a title is never printed" with scenarios {
-  with_tool(() => {
-    write_file("course/patterns.txt", "c c K\nk k K\nlong\u{7}a a_e EY")
-    write_file("course/lessons.txt", "Letters: c k\nMagic\u{1b}e: long\u{7}a")
-    write_file("course/pronunciations.txt", "cake K EY1 K")
-    text = explained("cake", through: 1)
+  with_tiny_course(() => {
+    write_course(
+      patterns: "c c K\nk k K\nlong\u{7}a a_e EY",
+      lessons: "Letters: c k\nMagic\u{1b}e: long\u{7}a",
+      words: "cake K EY1 K",
+    )
+    text = judged("cake", "--through 1 --explain")
     expect not text.has('\u{7}') and not text.has('\u{1b}')
     expect text.contains("\nBest next: lesson 2 (Magic�e) ")
     expect obstacle_lines(text) == ["long�a (lesson 2) blocks 1 word"]
@@ -741,7 +756,7 @@ test "a control character in a name or a title is never printed" with scenarios 
 
 test "a sight word that's pasted from a report with its count isn't known" with scenarios {
   with_sample(() => {
-    text = explained("cake jake", through: 5, sight: "cake×3, jake")
+    text = judged("cake jake", "--through 5 --explain", sight: "cake×3, jake")
     expect text.starts_with(frustration(1, 2)) and text.contains(" 1  not taught yet\n")
     expect text.lines().last_items(2)
       == ["cake  needs long-a    c=K  a_e=EY  k=K", "jake  known by sight"]
