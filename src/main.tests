@@ -20,6 +20,9 @@ fn with_tiny_course(scene: fn()) {
 
 const sample: [(Str, [u8])] = embed "../sample/"
 
+// This is README.md's example, as it's run from the sample's folder.
+const sample_command = "--course course --sight sight.txt --through 5 story.txt"
+
 fn with_sample(scene: fn()) { scenarios.run(main, autostart: false, files: sample, scene) }
 
 fn write_course(patterns: Str, lessons: Str, words: Str) {
@@ -295,19 +298,9 @@ test "obstacles follow the lessons' order, even if a later one is the best next"
   })
 }
 
-type SampleChange = unchanged | larger | more_conditions
-
 test "the sample story's report is the one in the README" with scenarios {
-  change = each(SampleChange.all)
   with_sample(() => {
-    match change {
-      :unchanged => {}
-      :larger => enlarge_sample()
-      :more_conditions => add_conditions()
-    }
-
-    outcome = run_command("--course course --sight sight.txt --through 5 story.txt")
-    expect outcome.stdout == """
+    expect run_command(sample_command).stdout == """
       Band: frustration (too hard for now)
       Readable: 31 of 44 words (70%)
         23  decodable
@@ -343,6 +336,15 @@ test "the sample story's report is the one in the README" with scenarios {
   })
 }
 
+test "more words, and a pattern in no lesson, leave the sample story's report as it was"
+    with scenarios {
+  with_sample(() => {
+    before = run_command(sample_command)
+    enlarge_sample()
+    expect run_command(sample_command) == before
+  })
+}
+
 const words_for_conditions = """
   for         F AO1 R
   fork        F AO1 R K
@@ -363,14 +365,31 @@ const words_for_conditions = """
 
 // The sample's own conditions are on short-o and quiet-b. This gives it four more, and a lesson.
 fn add_conditions() {
-  lines = (read_file("course/patterns.txt") else panic("the sample has this file"))
-    .replace("open-o   o    OW", "open-o o OW when before [end] [consonant][vowel]")
-    .replace("long-a   a_e  EY", "long-a a_e EY when before [end]")
-  write_file("course/patterns.txt", lines)
+  restrict("open-o o OW", to: "before [end] [consonant][vowel]")
+  restrict("long-a a_e EY", to: "before [end]")
   add_lines("course/patterns.txt", "soft-c c S when before e i y")
   add_lines("course/patterns.txt", "quiet-k k silent when after [start], before n")
   add_lines("course/lessons.txt", "Soft c and kn: soft-c quiet-k")
   add_words(words_for_conditions)
+}
+
+// The sample has to have exactly one line for the pattern, however it's spaced.
+fn restrict(pattern: Str, to: Str) {
+  var lines = contents_of("course/patterns.txt").lines().map(line => line.words().list().join(" "))
+  expect lines.count(line => line == pattern) == 1
+  for edit line in lines {
+    if line == pattern { line.add(" when {to}") }
+  }
+
+  write_file("course/patterns.txt", lines.join("\n") + "\n")
+}
+
+test "the added conditions leave the sample story's report as it was" with scenarios {
+  with_sample(() => {
+    before = run_command(sample_command)
+    add_conditions()
+    expect run_command(sample_command) == before
+  })
 }
 
 test "a story with fork and for waits for Bossy r" with scenarios {
@@ -505,7 +524,7 @@ test "the preview comes between the best next lesson and the first obstacle" wit
 
 test "the sample story's preview is the one in the README" with scenarios {
   with_sample(() => {
-    expect judged("", "--through 5 --preview 2 story.txt", sight: "a the").contains(
+    expect run_command("{sample_command} --preview 2").stdout.contains(
       "\nPreview these to gain 5 words, and reach 81% (frustration)\n  cake×3, jake×2\n\n"
     )
   })
