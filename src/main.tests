@@ -21,9 +21,9 @@ fn with_tiny_course(scene: fn()) {
 const sample: [(Str, [u8])] = embed "../sample/"
 
 // This is README.md's example, as it's run from the sample's folder.
-const sample_command = "--course course --sight sight.txt --through 5 story.txt"
+pub const sample_command = "--course course --sight sight.txt --through 5 story.txt"
 
-fn with_sample(scene: fn()) { scenarios.run(main, autostart: false, files: sample, scene) }
+pub fn with_sample(scene: fn()) { scenarios.run(main, autostart: false, files: sample, scene) }
 
 fn write_course(patterns: Str, lessons: Str, words: Str) {
   write_file("course/patterns.txt", patterns)
@@ -35,26 +35,46 @@ fn contents_of(path: Str) -> Text { read_file(path) else panic("the course has t
 
 fn add_lines(path: Str, lines: Str) { write_file(path, "{contents_of(path)}{lines}\n") }
 
-fn add_words(lines: Str) { add_lines("course/pronunciations.txt", lines) }
+pub fn add_words(lines: Str) { add_lines("course/pronunciations.txt", lines) }
+
+const more_words = """
+  t           T IY1
+  shirt       SH ER1 T
+  t-shirt     T IY1 SH ER2 T
+  m           EH1 M
+  a.m.        EY2 EH1 M
+  hot         HH AA1 T
+  hot-dog     HH AA1 T D AO2 G
+  zig-zag     Z IH1 G Z AE2 G
+  zig-zagged  Z IH1 G Z AE2 G D
+  old         OW1 L D
+  dam         D AE1 M
+  """
+
+// Gives the sample more words, and a pattern that's in no lesson.
+pub fn enlarge_sample() {
+  add_lines("course/patterns.txt", "am am AE M")
+  add_words(more_words)
+}
 
 // Returns what the command prints for the passage, which it mustn't refuse.
-fn judged(passage: Str, options: Str, sight: Str = "") -> Text {
+pub fn judged(passage: Str, options: Str, sight: Str = "") -> Text {
   write_file("sight", sight)
   outcome = run_command("--course course --sight sight {options}", input: passage)
   expect outcome.exit_code == 0 and outcome.stderr.is_empty()
   outcome.stdout
 }
 
-fn refusal(exit_code: u8, message: Str) -> CommandResult {
+pub fn refusal(exit_code: u8, message: Str) -> CommandResult {
   CommandResult { exit_code, stderr: "readable: {message}\n" }
 }
 
 // These two return how a report in that band begins.
-fn frustration(readable: Int, total: Int) -> Text {
+pub fn frustration(readable: Int, total: Int) -> Text {
   "Band: frustration (too hard for now)\nReadable: {readable} of {total.with_noun("word")} "
 }
 
-fn ready(total: Int) -> Text {
+pub fn ready(total: Int) -> Text {
   "Band: ready (every word can be read)\nReadable: {total} of {total.with_noun("word")} "
 }
 
@@ -130,23 +150,6 @@ test "a damaged file gets a report or a refusal, and never a crash" (
   })
 }
 
-test "the sample story gets easier with each lesson that it uses" with scenarios {
-  with_sample(() => {
-    for (through, readable) in [(0, 8), (5, 31), (6, 32), (7, 39), (9, 41), (12, 42)] {
-      outcome = run_command("--course course --sight sight.txt --through {through} story.txt")
-      expect outcome.stdout.contains("Readable: {readable} of 44 words")
-    }
-  })
-}
-
-test "the tutor is asked to check wind until both ways to say it are taught" with scenarios {
-  with_sample(() => {
-    expect run_command("--course course --through 11 story.txt").stdout
-      .ends_with("isn't decodable\n  wind\n")
-    expect not run_command("--course course --through 12 story.txt").stdout.contains("wind")
-  })
-}
-
 test "a word that's listed with its hyphen, period or apostrophe is found" with scenarios {
   with_tiny_course(() => {
     listed = "tip-tap T IH P T AE P\nMr. M IH S T ER\n'im IH M\nmat M AE T"
@@ -161,26 +164,6 @@ test "a word that's listed with its hyphen, period or apostrophe is found" with 
       "mat      decodable       m=M  a=AE  t=T",
     ]
   })
-}
-
-const more_words = """
-  t           T IY1
-  shirt       SH ER1 T
-  t-shirt     T IY1 SH ER2 T
-  m           EH1 M
-  a.m.        EY2 EH1 M
-  hot         HH AA1 T
-  hot-dog     HH AA1 T D AO2 G
-  zig-zag     Z IH1 G Z AE2 G
-  zig-zagged  Z IH1 G Z AE2 G D
-  old         OW1 L D
-  dam         D AE1 M
-  """
-
-// Gives the sample more words, and a pattern that's in no lesson.
-fn enlarge_sample() {
-  add_lines("course/patterns.txt", "am am AE M")
-  add_words(more_words)
 }
 
 test "a joined sight word doesn't count for its parts" with scenarios {
@@ -295,53 +278,6 @@ test "obstacles follow the lessons' order, even if a later one is the best next"
     text = judged("old", "--through 1 --explain")
     expect obstacle_lines(text) == ["open-o (lesson 8) blocks 1 word", "l (lesson 2) blocks 1 word"]
     expect text.contains("Best next: lesson 12 ")
-  })
-}
-
-test "the sample story's report is the one in the README" with scenarios {
-  with_sample(() => {
-    expect run_command(sample_command).stdout == """
-      Band: frustration (too hard for now)
-      Readable: 31 of 44 words (70%)
-        23  decodable
-         8  known by sight
-        11  not taught yet
-         1  irregular
-         1  unknown
-
-      Best next: lesson 7 (Magic e) unlocks 7 words, to reach 86%
-        jake, cake, came, ate
-
-      Obstacle: long-a (lesson 7) blocks 8 words
-        jake×2, baked, cake×3, came, ate
-      Obstacle: -ed (lesson 6) blocks 3 words
-        baked, jumped, hopped
-      Obstacle: drop-e (lesson 9) blocks 1 word
-        baked
-      Obstacle: doubling (lesson 9) blocks 1 word
-        hopped
-      Obstacle: quiet-b (lesson 12) blocks 1 word
-        crumbs
-
-      Irregular, since no patterns fit
-        said
-
-      Unknown, since the pronunciation list lacks them
-        giles
-
-      Check these, since each has another pronunciation that isn't decodable
-        wind
-
-      """
-  })
-}
-
-test "more words, and a pattern in no lesson, leave the sample story's report as it was"
-    with scenarios {
-  with_sample(() => {
-    before = run_command(sample_command)
-    enlarge_sample()
-    expect run_command(sample_command) == before
   })
 }
 
@@ -489,116 +425,6 @@ test "a mistake in a condition is reported with its file and line" with scenario
     number = contents_of("course/patterns.txt").lines().size
     expect run_command("--course course --through 1 story.txt")
       == refusal(1, "patterns.txt, line {number}: {message}")
-  })
-}
-
-const cake_story = "Jake baked the cake. The dog ate the cake, and the ducks got the cake."
-
-test "the preview comes between the best next lesson and the first obstacle" with scenarios {
-  with_sample(() => {
-    expect judged(cake_story, "--through 5 --preview 2", sight: "a the") == """
-      Band: frustration (too hard for now)
-      Readable: 9 of 15 words (60%)
-        4  decodable
-        5  known by sight
-        6  not taught yet
-        0  irregular
-        0  unknown
-
-      Best next: lesson 7 (Magic e) unlocks 5 words, to reach 93%
-        jake, cake, ate
-
-      Preview these to gain 4 words, and reach 86% (frustration)
-        cake×3, jake
-
-      Obstacle: long-a (lesson 7) blocks 6 words
-        jake, baked, cake×3, ate
-      Obstacle: drop-e (lesson 9) blocks 1 word
-        baked
-      Obstacle: -ed (lesson 6) blocks 1 word
-        baked
-
-      """
-  })
-}
-
-test "the sample story's preview is the one in the README" with scenarios {
-  with_sample(() => {
-    expect run_command("{sample_command} --preview 2").stdout.contains(
-      "\nPreview these to gain 5 words, and reach 81% (frustration)\n  cake×3, jake×2\n\n"
-    )
-  })
-}
-
-test "the preview grows with N, until no more words would help" with scenarios {
-  with_sample(() => {
-    expect judged(cake_story, "--through 5 --preview 3", sight: "a the").contains(
-      "\nPreview these to gain 5 words, and reach 93% (instructional)\n  cake×3, jake, baked\n\n"
-    )
-    for limit in ["9", "+9", "99999999999999999999"] {
-      expect judged(cake_story, "--through 5 --preview {limit}", sight: "a the").contains(
-        "\nPreview these to gain 6 words, and reach 100% (ready)\n  cake×3, jake, baked, ate\n\n"
-      )
-    }
-  })
-}
-
-test "a lesson that was taught out of order leaves less to preview" with scenarios {
-  with_sample(() => {
-    expect judged(cake_story, "--through 5 --also 7 --preview 2", sight: "a the")
-      .contains("\nPreview these to gain 1 word, and reach 100% (ready)\n  baked\n\n")
-  })
-}
-
-test "previewing bake doesn't gain baked" with scenarios {
-  with_sample(() => {
-    expect judged("baked bake bake", "--through 5 --preview 1", sight: "a the")
-      .contains("\nPreview these to gain 2 words, and reach 66% (frustration)\n  bake×2\n\n")
-  })
-}
-
-test "words that are irregular or out of place can be previewed" with scenarios {
-  with_sample(() => {
-    add_words("rabbit R AE1 B IH0 T")
-    expect judged(
-      "Jake said stop, rabbit, stop, rabbit!",
-      "--through 12 --preview 2",
-      sight: "a the",
-    )
-      .contains("""
-        No one lesson would unlock a word.
-
-        Preview these to gain 3 words, and reach 100% (ready)
-          rabbit×2, said
-
-        Irregular, since no patterns fit
-        """)
-  })
-}
-
-test "a passage that's ready has no word to preview" with scenarios {
-  with_sample(() => {
-    plain = judged(cake_story, "--through 9", sight: "a the")
-    expect plain.starts_with(ready(15)) and plain.ends_with("0  unknown\n")
-    expect judged(cake_story, "--through 9 --preview 3", sight: "a the")
-      == "{plain}\nNo word to preview.\n"
-  })
-}
-
-test "nor has one whose only hard word is unknown" with scenarios {
-  with_sample(() => {
-    plain = judged("Giles got up.", "--through 9 --explain", sight: "a the")
-    expect plain.contains("unlock a word.\n\nUnknown, since")
-    expect judged("Giles got up.", "--through 9 --explain --preview 3", sight: "a the")
-      == plain.replace("\nUnknown, since", "\nNo word to preview.\n\nUnknown, since")
-  })
-}
-
-test "there's no report unless N is a whole number from 1 up" with scenarios {
-  limit = each("0", "-1", "two", "1.5", "00", "+", "++1", "-99999999999999999999")
-  with_sample(() => {
-    expect run_command("--course course --through 5 --preview {limit}", input: cake_story)
-      == refusal(2, "--preview has to be a whole number from 1 up (see --help)")
   })
 }
 
