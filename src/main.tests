@@ -13,7 +13,7 @@ table Input      | path: Str                   | contents: Str {
   story          | "story"                     | story
 }
 
-fn with_tiny_course(scene: fn()) {
+pub fn with_tiny_course(scene: fn()) {
   files = Input.all.map(input => (input.path, input.contents.bytes))
   scenarios.run(main, autostart: false, files: files, scene)
 }
@@ -80,7 +80,7 @@ pub fn ready(total: Int) -> Text {
 
 pub const irregular_heading = "Irregular, since no patterns fit"
 pub const out_of_place_heading = "Irregular, since a pattern is out of place"
-const unknown_heading = "Unknown, since the pronunciation list lacks them"
+pub const unknown_heading = "Unknown, since the pronunciation list lacks them"
 
 pub fn obstacle_lines(text: Str) -> List<Str> {
   text.lines().filter_map(line => line.strip_prefix("Obstacle: "))
@@ -150,104 +150,6 @@ test "a damaged file gets a report or a refusal, and never a crash" (
   })
 }
 
-test "a word that's listed with its hyphen, period or apostrophe is found" with scenarios {
-  with_tiny_course(() => {
-    listed = "tip-tap T IH P T AE P\nMr. M IH S T ER\n'im IH M\nmat M AE T"
-    write_file("course/pronunciations.txt", listed)
-    write_file("sight", "Mr.")
-    input = "Tip-tap ’im, Mr. Mat."
-    outcome = run_command("--course course --through 2 --sight sight --explain", input: input)
-    expect outcome.stdout.lines().last_items(4) == [
-      "tip-tap  decodable       t=T  i=IH  p=P  t=T  a=AE  p=P",
-      "'im      decodable       i=IH  m=M",
-      "mr.      known by sight",
-      "mat      decodable       m=M  a=AE  t=T",
-    ]
-  })
-}
-
-test "a joined sight word doesn't count for its parts" with scenarios {
-  with_sample(() => {
-    enlarge_sample()
-    text = judged("His T-shirt. His shirt.", "--through 4 --explain", sight: "T-shirt")
-    expect text.starts_with(frustration(3, 4))
-    expect text.contains("2  decodable\n  1  known by sight\n")
-    expect text.lines().last_items(3) == [
-      "his      decodable       h=HH  i=IH  s=Z",
-      "t-shirt  known by sight",
-      "shirt    irregular",
-    ]
-  })
-}
-
-test "a joined sight word that isn't listed counts for nothing" with scenarios {
-  with_sample(() => {
-    enlarge_sample()
-    text = judged("a.m. a big-dog", "--through 0 --explain", sight: "a.m. big-dog")
-    expect text.starts_with(frustration(1, 4))
-    expect text.lines().last_items(4) == [
-      "a.m.  known by sight",
-      "a     irregular",
-      "big   needs b short-i g  b=B  i=IH  g=G",
-      "dog   needs d short-o g  d=D  o=AO  g=G",
-    ]
-  })
-}
-
-test "a listed joined word counts once, though its parts are listed too" with scenarios {
-  with_sample(() => {
-    enlarge_sample()
-    text = judged("Hot-dog, big-dog, hot--dog.", "--through 2 --explain")
-    expect text.starts_with(ready(5))
-    expect text.lines().last_items(4).map(row => row.cut(' ').0) == ["hot-dog", "big", "dog", "hot"]
-  })
-}
-
-test "the student knows the words of both sight files" with scenarios {
-  files = each("--sight class --sight own", "--sight own --sight class")
-  with_sample(() => {
-    enlarge_sample()
-    write_file("class", "a the")
-    write_file("own", "said")
-    text = run_command("--course course --through 12 {files} story.txt").stdout
-    expect text.starts_with("Band: independent")
-    expect text.lines()[1..7] == [
-      "Readable: 43 of 44 words (97%)",
-      "  34  decodable",
-      "   9  known by sight",
-      "   0  not taught yet",
-      "   0  irregular",
-      "   1  unknown",
-    ]
-  })
-}
-
-test "there's no report if either sight file can't be read" with scenarios {
-  files = each("--sight lost --sight sight.txt", "--sight sight.txt --sight lost")
-  with_sample(() => {
-    enlarge_sample()
-    expect run_command("--course course --through 12 {files} story.txt")
-      == refusal(2, "\"lost\": no such file or folder")
-  })
-}
-
-type SightWord = the | tap | mat | ship
-type SightFiles = List<List<SightWord>> where it.size <= 5
-
-test "each sight file adds its words to those of the others" (files: SightFiles) with scenarios {
-  with_tiny_course(() => {
-    var command = "--course course --through 0", known = Set<SightWord>()
-    for at, listed in files {
-      // With no line break after it, this comment would swallow a file that was joined on.
-      write_file("sight{at}", listed.map(word => word.name).join(" ") + " # so far")
-      command.add(" --sight sight{at}")
-      known.extend(listed)
-      expect run_command(command, input: "the tap mat ship").stdout
-        .contains("Readable: {known.size} of 4 words")
-    }
-  })
-}
-
 test "a word that lesson 1 unlocks has only that lesson's obstacles" with scenarios {
   with_sample(() => {
     enlarge_sample()
@@ -267,65 +169,6 @@ test "obstacles follow the lessons' order, even if a later one is the best next"
     text = judged("old", "--through 1 --explain")
     expect obstacle_lines(text) == ["open-o (lesson 8) blocks 1 word", "l (lesson 2) blocks 1 word"]
     expect text.contains("Best next: lesson 12 ")
-  })
-}
-
-const leg_and_end = "leg L EH1 G\nend EH1 N D"
-
-test "a word that's wrapped at a line's end is judged whole, listed or not" with scenarios {
-  passage = "His big leg{each("-\n", "\u{ad}\n", "- \r\n ")}end."
-  with_sample(() => {
-    add_words(leg_and_end)
-    unlisted = judged(passage, "--through 4 --explain")
-    expect unlisted.starts_with(frustration(2, 3))
-    expect unlisted.contains("{unknown_heading}\n  legend\n")
-
-    add_words("legend L EH1 JH AH0 N D")
-    listed = judged(passage, "--through 4 --explain")
-    expect listed.starts_with(frustration(2, 3))
-    expect listed.contains("{irregular_heading}\n  legend\n")
-  })
-}
-
-test "a dash, a loose hyphen or a blank line wraps no word" with scenarios {
-  passage = each("leg--\nend", "leg -\nend", "leg-\n\nend")
-  with_sample(() => {
-    add_words("{leg_and_end}\nlegend L EH1 JH AH0 N D")
-    expect judged(passage, "--through 4 --explain").starts_with(ready(2))
-  })
-}
-
-test "a joined sight word that's wrapped at its hyphen doesn't count for its parts" with scenarios {
-  with_sample(() => {
-    add_words("hot HH AA1 T\nhot-dog HH AA1 T D AO1 G")
-    text = judged("hot-\ndog dog", "--through 0 --explain", sight: "hot-\ndog")
-    expect text.starts_with(frustration(1, 2))
-    expect text.lines().last_items(2)
-      == ["hot-dog  known by sight", "dog      needs d short-o g  d=D  o=AO  g=G"]
-  })
-}
-
-test "a letter that's lost as a control character leaves its word unknown" with scenarios {
-  with_sample(() => {
-    add_words("pat P AE1 T")
-    text = judged("His pat\u{1a} fell.", "--through 4 --explain")
-    expect text.starts_with(frustration(2, 3)) and text.contains("{unknown_heading}\n  pat�\n")
-    for space in ["\t", "\u{c}"] {
-      expect judged("His pat{space} fell.", "--through 4 --explain").starts_with(ready(3))
-    }
-  })
-}
-
-test "a damaged flour isn't our, in a passage or among the sight words" with scenarios {
-  damaged = "{each("\u{1d}", "\u{0}")}our"
-  with_sample(() => {
-    add_words("our AW1 ER0")
-    text = judged("His {damaged}.", "--through 4 --explain", sight: "our")
-    expect text.starts_with(frustration(1, 2)) and text.contains("{unknown_heading}\n  �our\n")
-
-    whole = judged("His our.", "--through 4 --explain", sight: damaged)
-    expect whole.starts_with(frustration(1, 2))
-    expect whole.contains("{irregular_heading}\n  our\n")
   })
 }
 
@@ -365,31 +208,6 @@ test "--also may be repeated, in any order, and may name a lesson again" with sc
   })
 }
 
-test "a word that's wrapped twice is the first listed of two with as many hyphens" with scenarios {
-  (first, second) = each(("hot-dogpen", "hotdog-pen"), ("hotdog-pen", "hot-dogpen"))
-  sounds = "HH AA1 T D AO1 G P EH1 N"
-  with_sample(() => {
-    unlisted = judged("hot-\ndog-\npen", "--through 4 --explain")
-    expect unlisted.starts_with(frustration(0, 1))
-    expect unlisted.contains("{unknown_heading}\n  hotdogpen\n")
-
-    add_words("{first} {sounds}\n{second} {sounds}")
-    listed = judged("hot-\ndog-\npen", "--through 4 --explain")
-    expect listed.starts_with(ready(1)) and listed.contains("\n{first}  decodable  ")
-  })
-}
-
-test "a page break wraps a word, unless it follows a line break" with scenarios {
-  with_sample(() => {
-    add_words("{leg_and_end}\nlegend L EH1 JH AH0 N D")
-    expect judged("leg-\n\u{c}end", "--through 4 --explain").starts_with(ready(2))
-
-    text = judged("leg-\u{c}end", "--through 4 --explain")
-    expect text.starts_with(frustration(0, 1))
-    expect text.contains("{irregular_heading}\n  legend\n")
-  })
-}
-
 test "a control character in a name or a title is never printed" with scenarios {
   with_tiny_course(() => {
     write_course(
@@ -402,14 +220,5 @@ test "a control character in a name or a title is never printed" with scenarios 
     expect text.contains("\nBest next: lesson 2 (Magic�e) ")
     expect obstacle_lines(text) == ["long�a (lesson 2) blocks 1 word"]
     expect text.contains("\ncake  needs long�a  ")
-  })
-}
-
-test "a sight word that's pasted from a report with its count isn't known" with scenarios {
-  with_sample(() => {
-    text = judged("cake jake", "--through 5 --explain", sight: "cake×3, jake")
-    expect text.starts_with(frustration(1, 2)) and text.contains(" 1  not taught yet\n")
-    expect text.lines().last_items(2)
-      == ["cake  needs long-a    c=K  a_e=EY  k=K", "jake  known by sight"]
   })
 }
