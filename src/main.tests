@@ -1,4 +1,5 @@
-// These tests run the real main on a simulated machine.
+// Runs the real main on a simulated machine. This file has the helpers for that, and then the tests
+// of reading the command's files. The tests of each other subject are in end_to_end/.
 import server/scenarios { CommandResult, read_file, run_command, write_file }
 import ./helpers { assessed, tiny_lessons, tiny_patterns, tiny_words }
 import ./report
@@ -29,6 +30,14 @@ fn write_course(patterns: Str, lessons: Str, words: Str) {
   write_file("course/patterns.txt", patterns)
   write_file("course/lessons.txt", lessons)
   write_file("course/pronunciations.txt", words)
+}
+
+fn write_cat_course(soft_c: Str, title: Str) {
+  write_course(
+    patterns: "c c K\n{soft_c} c S\na a AE\nt t T",
+    lessons: "{title}: {soft_c} a t\nHard c: c",
+    words: "cat K AE T",
+  )
 }
 
 pub fn contents_of(path: Str) -> Text { read_file(path) else panic("the course has this file") }
@@ -101,15 +110,6 @@ test "the alignments follow the report when they're asked for" with scenarios {
   })
 }
 
-test "teaching the suggested lesson gives what was promised" with scenarios {
-  with_tiny_course(() => {
-    before = run_command("--course course --through 1", input: "tap mash mash tip").stdout
-    expect before.contains("lesson 3 (Digraphs) unlocks 2 words, to reach 75%")
-    after = run_command("--course course --through 1 --also 3", input: "tap mash mash tip").stdout
-    expect after.contains("3 of 4 words (75%)")
-  })
-}
-
 test "a wrong lesson, file or passage is refused" with scenarios {
   with_tiny_course(() => {
     expect run_command("--course course --through 6 story")
@@ -130,56 +130,6 @@ test "a mistake in the course is reported with its file and line" with scenarios
   })
 }
 
-test "a damaged file gets a report or a refusal, and never a crash" (
-  input: Input,
-  position: u16,
-  new_byte: u8?,
-) with scenarios {
-  var damaged = copy input.contents.bytes
-  at = Int(position) % damaged.size
-  if new_byte is some(byte) { damaged[at] = byte } else { damaged.truncate(at) }
-  with_tiny_course(() => {
-    write_file(input.path, damaged)
-    outcome = run_command("--course course --through 1 --sight sight story")
-    if outcome.exit_code == 0 {
-      expect outcome.stdout.starts_with("Band: ")
-    } else {
-      expect outcome.exit_code is 1 | 2
-      expect outcome.stdout.is_empty() and outcome.stderr.starts_with("readable: ")
-    }
-  })
-}
-
-test "a word that lesson 1 unlocks has only that lesson's obstacles" with scenarios {
-  with_sample(() => {
-    enlarge_sample()
-    text = judged("dam", "--through 0 --explain")
-    expect obstacle_lines(text) == [
-      "d (lesson 1) blocks 1 word",
-      "short-a (lesson 1) blocks 1 word",
-      "m (lesson 1) blocks 1 word",
-    ]
-    expect text.lines().last() == "dam  needs d short-a m  d=D  a=AE  m=M"
-  })
-}
-
-test "obstacles follow the lessons' order, even if a later one is the best next" with scenarios {
-  with_sample(() => {
-    enlarge_sample()
-    text = judged("old", "--through 1 --explain")
-    expect obstacle_lines(text) == ["open-o (lesson 8) blocks 1 word", "l (lesson 2) blocks 1 word"]
-    expect text.contains("Best next: lesson 12 ")
-  })
-}
-
-fn write_cat_course(soft_c: Str, title: Str) {
-  write_course(
-    patterns: "c c K\n{soft_c} c S\na a AE\nt t T",
-    lessons: "{title}: {soft_c} a t\nHard c: c",
-    words: "cat K AE T",
-  )
-}
-
 test "a pattern with a colon in its name is refused, with its line and the reason" with scenarios {
   name = each("soft:c", "u:", ":")
   reason = "a lesson would take all that comes before it for its title"
@@ -198,16 +148,6 @@ test "a lesson's title may have a colon" with scenarios {
   })
 }
 
-test "--also may be repeated, in any order, and may name a lesson again" with scenarios {
-  with_sample(() => {
-    expect judged("Jake jumped.", "--through 5 --also 7 --also 6").starts_with(ready(2))
-
-    text = judged("Jake jumped.", "--through 5 --also 7 --also 7 --also 3")
-    expect text.starts_with(frustration(1, 2))
-    expect obstacle_lines(text) == ["-ed (lesson 6) blocks 1 word"]
-  })
-}
-
 test "a control character in a name or a title is never printed" with scenarios {
   with_tiny_course(() => {
     write_course(
@@ -220,5 +160,25 @@ test "a control character in a name or a title is never printed" with scenarios 
     expect text.contains("\nBest next: lesson 2 (Magic�e) ")
     expect obstacle_lines(text) == ["long�a (lesson 2) blocks 1 word"]
     expect text.contains("\ncake  needs long�a  ")
+  })
+}
+
+test "a damaged file gets a report or a refusal, and never a crash" (
+  input: Input,
+  position: u16,
+  new_byte: u8?,
+) with scenarios {
+  var damaged = copy input.contents.bytes
+  at = Int(position) % damaged.size
+  if new_byte is some(byte) { damaged[at] = byte } else { damaged.truncate(at) }
+  with_tiny_course(() => {
+    write_file(input.path, damaged)
+    outcome = run_command("--course course --through 1 --sight sight story")
+    if outcome.exit_code == 0 {
+      expect outcome.stdout.starts_with("Band: ")
+    } else {
+      expect outcome.exit_code is 1 | 2
+      expect outcome.stdout.is_empty() and outcome.stderr.starts_with("readable: ")
+    }
   })
 }

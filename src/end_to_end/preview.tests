@@ -1,6 +1,6 @@
 // Runs the command with --preview.
 import server/scenarios { run_command }
-import ../main { add_words, frustration, judged, ready, refusal, with_sample }
+import ../main { add_words, judged, ready, refusal, with_sample }
 
 const cake_story = "Jake baked the cake. The dog ate the cake, and the ducks got the cake."
 

@@ -1,6 +1,6 @@
 // Runs the command on the sample story.
 import server/scenarios { run_command }
-import ../main { enlarge_sample, frustration, sample_command, with_sample }
+import ../main { enlarge_sample, sample_command, with_sample }
 
 test "the sample story's report is the one in the README" with scenarios {
   with_sample(() => {
