@@ -18,6 +18,7 @@ import ./src/preview
 import ./src/reading
 import ./src/report
 import ./src/source
+import ./src/student
 import ./src/words
 
 // The tutor's course. `Patterns.parse` and `Lexicon.parse` read her files' text.
@@ -34,7 +35,7 @@ pub type Lexicon = lexicon.Lexicon
 pub type Lesson = lessons.Lesson
 
 // Who is reading, and what.
-pub type Student = decoding.Student
+pub type Student = student.Student
 pub type Passage = passage.Passage
 pub type Entry = passage.Entry
 pub type Word = decoding.Word

@@ -1,12 +1,13 @@
 // Judges a whole passage for one student.
 import ./band { Band }
-import ./decoding { Student, Verdict, stages_stand_for_lessons }
+import ./decoding { Verdict, stages_stand_for_lessons }
 import ./lessons { Lesson, any_teaches, are_growing, are_stages_of }
 import ./lexicon { Lexicon }
 import ./next_lesson { Suggestion, is_best, suggest }
 import ./passage { Entry, Passage, readable_total, teaching_never_lowers_the_count }
 import ./patterns { Patterns }
 import ./reading { Reading }
+import ./student { Student }
 
 pub data Assessment {
   word_count: Size,

@@ -1,7 +1,8 @@
-import ./decoding { Student, Word }
+import ./decoding { Word }
 import ./helpers { assessed, names }
 import ./lexicon { Lexicon }
 import ./patterns { Patterns }
+import ./student { Student }
 
 test "each word is shown with its verdict and its alignment" {
   found = assessed("tape tax tapped it the Pam", through: 1, sight: "it")

@@ -1,10 +1,10 @@
 import ./assessment { Assessment, assess }
-import ./decoding { Student }
 import ./lessons
 import ./lexicon { Lexicon }
 import ./passage { Passage }
 import ./patterns { Patterns }
 import ./sound { Sound }
+import ./student { Student }
 
 pub fn said(sounds: Str) -> List<Sound> { sounds.words().map(sound.parse) }
 

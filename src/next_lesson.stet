@@ -1,7 +1,8 @@
 // Chooses the lesson that would do the most for a passage.
-import ./decoding { Student, teaching_loses_no_word }
+import ./decoding { teaching_loses_no_word }
 import ./lessons { Lesson }
 import ./passage { Passage, readable_total }
+import ./student { Student }
 
 // `number` is the lesson's place in the sequence, from 1. `gain` counts running words, and `words`
 // has each of them once.

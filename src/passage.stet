@@ -1,9 +1,10 @@
 // A passage's words, prepared once so that they can be judged for any student.
 part proofs/passage
 
-import ./decoding { Student, Word, routes_decide_readability, teaching_loses_no_word }
+import ./decoding { Word, routes_decide_readability, teaching_loses_no_word }
 import ./lexicon { Lexicon }
 import ./patterns { Patterns }
+import ./student { Student }
 import ./words
 
 // A word, and how many times the passage has it.

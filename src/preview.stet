@@ -3,10 +3,11 @@ part proofs/preview
 
 import ./assessment { Assessment, Finding }
 import ./band { Band }
-import ./decoding { Student, routes_decide_readability }
+import ./decoding { routes_decide_readability }
 import ./lexicon { Lexicon }
 import ./passage { Entry, Passage, readable_total }
 import ./patterns { Patterns }
+import ./student { Student }
 
 // The most words that may be picked.
 pub type PreviewLimit = Int where it >= 1

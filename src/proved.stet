@@ -3,7 +3,7 @@
 import ./assessment { assess, obstacle_has_its_words }
 import ./band { Band }
 import ./decoding {
-  Student, new_conditions_gain_no_word, new_patterns_lose_no_word, routes_decide_readability,
+  new_conditions_gain_no_word, new_patterns_lose_no_word, routes_decide_readability,
   unlocking_takes_every_need,
 }
 import ./lessons { Lesson }
@@ -11,6 +11,7 @@ import ./lexicon { Lexicon }
 import ./passage { Passage }
 import ./patterns { Patterns }
 import ./preview { PreviewLimit, choose, findings_tell_the_gain }
+import ./student { Student }
 import ./words
 
 spec fn readable_in(
