@@ -2,7 +2,7 @@
 part proofs/decoding
 
 import ./chart {
-  Alignment, Chart, loosening_keeps_an_alignment, taught_alignment_is_a_taught_path,
+  Alignment, loosening_keeps_an_alignment, taught_alignment_is_a_taught_path,
   taught_path_is_a_taught_alignment, teaching_keeps_paths,
 }
 import ./conditions { Context }
@@ -11,6 +11,7 @@ import ./lessons { Lesson, any_teaches, are_growing, are_stages_of }
 import ./lexicon { Lexicon }
 import ./patterns { Patterns }
 import ./reading { Reading }
+import ./route { Route }
 import ./sound { Sound }
 import ./student { Student }
 
@@ -32,10 +33,6 @@ pub type Word {
   pub readonly pronunciations: List<List<Sound>>,
   routes: List<Route>,
 }
-
-// One pronunciation, with one way to take endings off it, and the chart of the base that's left.
-type Route { sounds: List<Sound>, breakdown: Breakdown, chart: Chart }
-  claim @chart.letters == @breakdown.base and @chart.sounds == @breakdown.sounds
 
 pub spec fn Word.is_from(self, patterns: Patterns, lexicon: Lexicon) -> Bool {
   @pronunciations == lexicon.pronunciations(@spelling)
@@ -59,15 +56,6 @@ spec fn has_every_route(
   }
 }
 
-spec fn Route.is_from(self, spelling: Str, patterns: Patterns, lexicon: Lexicon) -> Bool {
-  opaque
-  lexicon.lists(spelling, @sounds)
-    and @breakdown.explains(spelling, @sounds, patterns.endings, lexicon)
-    and @chart.context == Context.of(@breakdown.base, spelling)
-    and @chart.uses_only(patterns)
-    and @chart.is_complete(patterns)
-}
-
 // The spelling has to be normalized, as `words.split` returns it.
 pub fn Word.new(spelling: Str, patterns: Patterns, lexicon: Lexicon) -> Word {
   claim result.spelling == spelling and result.is_from(patterns, lexicon)
@@ -76,9 +64,7 @@ pub fn Word.new(spelling: Str, patterns: Patterns, lexicon: Lexicon) -> Word {
   var routes = List<Route>()
   for sounds in pronunciations {
     for breakdown in breakdowns(spelling, sounds, patterns.endings, lexicon) {
-      context = Context.of(breakdown.base, spelling)
-      chart = Chart.new(patterns, breakdown.base, breakdown.sounds, context)
-      routes.push(Route { sounds, breakdown, chart })
+      routes.push(Route.new(spelling, sounds, breakdown, patterns))
     }
   }
 
@@ -148,7 +134,7 @@ pub fn Word.judge(self, student: Student, stages: [Set<Text>] = []) -> Verdict {
 
   if @pronunciations.is_empty() { return :unknown }
 
-  readings = @readings(student.taught)
+  readings = @readings_in_place(student.taught)
   if readings.first_where(each => each.untaught(student.taught).is_empty()) is some(reading) {
     return :decodable(reading)
   }
@@ -179,7 +165,7 @@ fn Word.least_misplaced_reading(self, taught: Set<Text>) -> Reading? {
   }
 
   @routes
-    .filter_map(route => route.best_reading(taught))
+    .filter_map(route => route.least_misplaced_reading(taught))
     .min_by(reading => reading.alignment.misplaced.size)
 }
 
@@ -212,7 +198,7 @@ fn Word.taught_reading(self, taught: Set<Text>) -> Reading {
     if @is_from(patterns, lexicon) { result.accounts_for(@spelling, patterns, lexicon) }
   }
 
-  @readings(taught).first_where(each => each.untaught(taught).is_empty())
+  @readings_in_place(taught).first_where(each => each.untaught(taught).is_empty())
     else panic("a decodable word has a taught reading")
 }
 
@@ -307,7 +293,8 @@ fn Word.can_be_decoded(self, taught: Set<Text>) -> Bool {
 pub fn Word.is_ambiguous(self, student: Student) -> Bool {
   if student.sight_words.has(@spelling) { return false }
 
-  decodable = @readings(student.taught).filter(each => each.untaught(student.taught).is_empty())
+  decodable =
+    @readings_in_place(student.taught).filter(each => each.untaught(student.taught).is_empty())
   covered = @pronunciations.count(sounds => decodable.any(reading => reading.sounds == sounds))
   0 < covered < @pronunciations.size
 }
@@ -351,7 +338,7 @@ spec fn Word.has_route_for(self, alignment: Alignment) -> Bool {
 }
 
 // Returns the best reading by each route that has one in place.
-fn Word.readings(self, taught: Set<Text>) -> List<Reading> {
+fn Word.readings_in_place(self, taught: Set<Text>) -> List<Reading> {
   claim every alignment: Alignment {
     if @has_route_for(alignment) { not result.is_empty() }
   }
@@ -368,46 +355,5 @@ fn Word.readings(self, taught: Set<Text>) -> List<Reading> {
     }
   }
 
-  @routes.filter_map(route => route.reading(taught))
-}
-
-spec fn Route.allows(self, alignment: Alignment) -> Bool {
-  @chart.has_path(alignment) and alignment.misplaced_in(@chart.context).is_empty()
-}
-
-spec fn Route.is_open(self, taught: Set<Text>) -> Bool {
-  @chart.has_taught_path(taught)
-    and every suffix in @breakdown.suffixes { suffix.is_taught(taught) }
-}
-
-fn Route.can_be_taken(self, taught: Set<Text>) -> Bool {
-  claim result == @is_open(taught)
-
-  @chart.can_align(taught)
-    and @breakdown.suffixes.all(suffix => suffix.names().all(name => taught.has(name)))
-}
-
-fn Route.reading(self, taught: Set<Text>) -> Reading? {
-  claim @is_open(taught) == (result is some(reading) and reading.is_taught(taught))
-  claim every alignment: Alignment {
-    if @allows(alignment) { result is not none }
-  }
-
-  claim every more: Set<Text> {
-    if result is some(reading) and reading.is_taught(more) { @is_open(more) }
-  }
-
-  claim every spelling: Text, patterns: Patterns, lexicon: Lexicon {
-    if result is some(reading) and @is_from(spelling, patterns, lexicon) {
-      reading.accounts_for(spelling, patterns, lexicon)
-    }
-  }
-
-  best = try @best_reading(taught)
-  if best.alignment.misplaced.is_empty() { best } else { none }
-}
-
-// It has misplaced patterns if the route has no reading without them.
-fn Route.best_reading(self, taught: Set<Text>) -> Reading? {
-  Reading { sounds: @sounds, breakdown: @breakdown, alignment: try @chart.align(taught) }
+  @routes.filter_map(route => route.reading_in_place(taught))
 }
