@@ -135,7 +135,7 @@ pub fn Word.judge(self, student: Student, stages: [Set<Text>] = []) -> Verdict {
   if @pronunciations.is_empty() { return :unknown }
 
   readings = @readings_in_place(student.taught)
-  if readings.first_where(each => each.untaught(student.taught).is_empty()) is some(reading) {
+  if readings.first_where(each => each.has_been_taught(student.taught)) is some(reading) {
     return :decodable(reading)
   }
 
@@ -188,7 +188,7 @@ fn Word.soonest_reading(self, preferred: Reading, stages: [Set<Text>]) -> Readin
   }
 
   taught = stages.get(first) else return preferred
-  if preferred.untaught(taught).is_empty() { preferred } else { @taught_reading(taught) }
+  if preferred.has_been_taught(taught) { preferred } else { @taught_reading(taught) }
 }
 
 fn Word.taught_reading(self, taught: Set<Text>) -> Reading {
@@ -198,7 +198,7 @@ fn Word.taught_reading(self, taught: Set<Text>) -> Reading {
     if @is_from(patterns, lexicon) { result.accounts_for(@spelling, patterns, lexicon) }
   }
 
-  @readings_in_place(taught).first_where(each => each.untaught(taught).is_empty())
+  @readings_in_place(taught).first_where(each => each.has_been_taught(taught))
     else panic("a decodable word has a taught reading")
 }
 
@@ -294,7 +294,7 @@ pub fn Word.is_ambiguous(self, student: Student) -> Bool {
   if student.sight_words.has(@spelling) { return false }
 
   decodable =
-    @readings_in_place(student.taught).filter(each => each.untaught(student.taught).is_empty())
+    @readings_in_place(student.taught).filter(each => each.has_been_taught(student.taught))
   covered = @pronunciations.count(sounds => decodable.any(reading => reading.sounds == sounds))
   0 < covered < @pronunciations.size
 }

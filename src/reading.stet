@@ -61,6 +61,12 @@ pub fn Reading.names(self) -> List<Text> {
     + @breakdown.suffixes.flat_map(suffix => suffix.names())
 }
 
+internal fn Reading.has_been_taught(self, taught: Set<Text>) -> Bool {
+  claim result == @is_taught(taught)
+
+  @names().all(name => taught.has(name))
+}
+
 // Returns the names that haven't been taught, once each.
 pub fn Reading.untaught(self, taught: Set<Text>) -> Set<Text> {
   claim not result.has_any(taught)
