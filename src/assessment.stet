@@ -1,10 +1,12 @@
 // Judges a whole passage for one student.
+part proofs/assessment
+
 import ./band { Band }
 import ./decoding { Verdict, stages_stand_for_lessons }
 import ./lessons { Lesson, any_teaches, are_growing, are_stages_of }
 import ./lexicon { Lexicon }
 import ./next_lesson { Suggestion, is_best, suggest }
-import ./passage { Entry, Passage, readable_total, teaching_never_lowers_the_count }
+import ./passage { Entry, Passage, readable_total }
 import ./patterns { Patterns }
 import ./reading { Reading }
 import ./student { Student }
@@ -105,18 +107,6 @@ spec fn is_first_lesson_of(lesson: Int?, name: Str, sequence: [Lesson]) -> Bool 
     and not any_teaches(sequence[..number - 1], name)
 }
 
-pub proof fn obstacle_has_its_words(
-  obstacle: Obstacle,
-  findings: [Finding],
-  at: Size,
-  sequence: [Lesson],
-) {
-  require obstacle.is_true_of(findings, sequence),
-    at < findings.size,
-    findings[at].needs(obstacle.name)
-  claim any word in obstacle.words { word.spelling == findings[at].spelling }
-}
-
 pub fn assess(passage: Passage, student: Student, sequence: [Lesson]) -> Assessment {
   claim result.word_count == passage.word_count
   claim result.word_count == result.findings.sum(finding => finding.count)
@@ -151,22 +141,6 @@ pub fn assess(passage: Passage, student: Student, sequence: [Lesson]) -> Assessm
     suggestion: suggest(passage, student, sequence),
     findings,
   }
-}
-
-pub proof fn teaching_never_hurts(
-  passage: Passage,
-  before: Student,
-  after: Student,
-  sequence: [Lesson],
-) {
-  require after.knows_all_of(before)
-  claim if assess(passage, before, sequence) returns earlier {
-    if assess(passage, after, sequence) returns later {
-      earlier.readable_count <= later.readable_count
-    }
-  }
-
-  teaching_never_lowers_the_count(passage, before, after)
 }
 
 fn Finding.of(entry: Entry, student: Student, stages: [Set<Text>]) -> Finding {

@@ -1,7 +1,7 @@
 // A passage's words, prepared once so that they can be judged for any student.
 part proofs/passage
 
-import ./decoding { Word, routes_decide_readability, teaching_loses_no_word }
+import ./decoding { Word, routes_decide_readability }
 import ./lexicon { Lexicon }
 import ./patterns { Patterns }
 import ./student { Student }

@@ -142,7 +142,8 @@ pub proof fn no_other_preview_gains_more(
   }
 }
 
-// The tutor may add patterns, in any order, and teach some or none of them.
+// The tutor may add patterns, in any order, and teach some or none of them. `more` may also be the
+// same patterns, so teaching alone never hurts either.
 pub proof fn new_patterns_never_hurt(
   text: Str,
   before: Student,

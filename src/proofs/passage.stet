@@ -80,14 +80,3 @@ proof fn first_word_is_recounted(
     first_word_is_recounted(entries[1..], spellings, student, patterns, lexicon)
   }
 }
-
-pub proof fn teaching_never_lowers_the_count(passage: Passage, before: Student, after: Student) {
-  require after.knows_all_of(before)
-  claim readable_total(passage.entries, before) <= readable_total(passage.entries, after)
-
-  prove every entry in passage.entries {
-    if entry.word.is_readable(before) { entry.word.is_readable(after) }
-  } by {
-    teaching_loses_no_word(entry.word, before, after)
-  }
-}
