@@ -89,23 +89,10 @@ fn Patterns.add_line(edit self, line: Line) {
 
   (fields, clause) = cut_at_when(unicode.words(line.text))
   [label, written, _, ..] = fields else fail line.error(:incomplete_pattern)
-  if label.has(':') { fail line.error(:colon_in_name(label)) }
-  name = Name.of(label) else fail line.error(:reserved_name(label))
+  name = parse_name(label, line)
   spelling = Spelling.parse(normalize(written)) else fail line.error(:bad_spelling(written))
-
-  symbols = fields[2..]
-  is_silent = symbols.has("silent")
-  if is_silent and (symbols.size > 1 or spelling is not :plain(_)) {
-    fail line.error(:misplaced_silent)
-  }
-
-  sounds: List<Sound> = if is_silent { [] } else { symbols.map(sound.parse) }
-  if clause is not none and spelling is :ending(_) { fail line.error(:ending_with_conditions) }
-  conditions: List<Frozen<Condition>> = if clause is some(text) {
-    parse_conditions(text, line)
-  } else {
-    []
-  }
+  sounds = parse_sounds(fields[2..], spelling, line)
+  conditions = parse_clause(clause, spelling, line)
 
   match spelling {
     :plain(letters) => @plain.push_unique(Pattern { name, letters, sounds, conditions })
@@ -126,6 +113,27 @@ fn cut_at_when(fields: [Str]) -> ([Str], Text?) {
   }
 
   (fields, none)
+}
+
+// Each of Name's rules has its own message, so one that's added there needs a line here.
+fn parse_name(label: Str, line: Line) -> Name {
+  claim never panics
+
+  if label.has(':') { fail line.error(:colon_in_name(label)) }
+  if SpellingChange.is_label(label) { fail line.error(:reserved_name(label)) }
+  label
+}
+
+fn parse_sounds(symbols: [Str], spelling: Spelling, line: Line) -> List<Sound> {
+  if not symbols.has("silent") { return symbols.map(sound.parse) }
+  if symbols.size > 1 or spelling is not :plain(_) { fail line.error(:misplaced_silent) }
+  []
+}
+
+fn parse_clause(clause: Text?, spelling: Spelling, line: Line) -> List<Frozen<Condition>> {
+  text = clause else return []
+  if spelling is :ending(_) { fail line.error(:ending_with_conditions) }
+  parse_conditions(text, line)
 }
 
 type Spelling = plain(Text) | split(Text, Text) | ending(Text)

@@ -74,3 +74,13 @@ test "a when that no condition follows isn't taken for a sound" {
     each("g g JH when", "g g JH when, before e", "g g JH when,before e")
   ) fails BadLine { number: 1, problem: :incomplete_condition }
 }
+
+test "a line with several mistakes is refused for the first" {
+  (line, problem) = each<(Str, source.Problem)>(
+    ("a:b _ silent S when", :colon_in_name("a:b")),
+    ("drop-e _ silent S when", :reserved_name("drop-e")),
+    ("x _ silent S when", :bad_spelling("_")),
+    ("x -e silent S when", :misplaced_silent),
+  )
+  expect Patterns.parse(line) fails BadLine { number: 1, problem }
+}
