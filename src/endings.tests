@@ -51,7 +51,7 @@ test "a letter is doubled or dropped only before a vowel" {
 }
 
 // Returns true if the word is seen as the base and the ending, supposing that their sounds fit.
-fn is_joined(base: Str, ending: Str, word: Str) -> Bool {
+fn can_form(base: Str, ending: Str, word: Str) -> Bool {
   endings = Patterns.parse("ending -{ending} E").endings
   breakdowns(word, said("B E"), endings, Lexicon.parse("{base} B")).size > 1
 }
@@ -66,24 +66,24 @@ fn letters_where(holds: fn(Char) -> Bool fails BadLine) -> Text {
 }
 
 test "each spelling change applies to just these last letters of a base" {
-  expect letters_where(c => is_joined("ho{c}", "ed", "ho{c}{c}ed")) == "bcdfghjklmnpqrstvwxz"
-  expect letters_where(c => is_joined("ho{c}", "ed", "ho{c}ped")) == "p"
-  expect letters_where(c => is_joined("hop{c}", "ing", "hoping")) == "e"
-  expect letters_where(c => is_joined("cr{c}", "ed", "cried")) == "iy"  // An i needs no change.
+  expect letters_where(c => can_form("ho{c}", "ed", "ho{c}{c}ed")) == "bcdfghjklmnpqrstvwxz"
+  expect letters_where(c => can_form("ho{c}", "ed", "ho{c}ped")) == "p"
+  expect letters_where(c => can_form("hop{c}", "ing", "hoping")) == "e"
+  expect letters_where(c => can_form("cr{c}", "ed", "cried")) == "iy"  // An i needs no change.
 }
 
 test "each spelling change applies before just these first letters of an ending" {
-  expect letters_where(c => is_joined("hop", "{c}d", "hopp{c}d")) == "aeiouy"
-  expect letters_where(c => is_joined("hope", "{c}d", "hop{c}d")) == "aeiouy"
-  expect letters_where(c => not is_joined("cry", "{c}d", "cri{c}d")) == ""
+  expect letters_where(c => can_form("hop", "{c}d", "hopp{c}d")) == "aeiouy"
+  expect letters_where(c => can_form("hope", "{c}d", "hop{c}d")) == "aeiouy"
+  expect letters_where(c => not can_form("cry", "{c}d", "cri{c}d")) == ""
 }
 
 test "a base is kept whole before any ending, unless an e would meet an e" {
-  expect letters_where(c => not is_joined("ho{c}", "ed", "ho{c}ed")) == "e"
-  expect letters_where(c => not is_joined("hoe", "{c}d", "hoe{c}d")) == "e"
+  expect letters_where(c => not can_form("ho{c}", "ed", "ho{c}ed")) == "e"
+  expect letters_where(c => not can_form("hoe", "{c}d", "hoe{c}d")) == "e"
 }
 
-test "a base that ends in ee may still drop one" { expect is_joined("free", "ed", "freed") }
+test "a base that ends in ee may still drop one" { expect can_form("free", "ed", "freed") }
 
 test "endings can be stacked" {
   expect taken_apart("helpers", "HH EH L P ER Z") == ["help -er -s", "helper -s"]
@@ -107,10 +107,10 @@ test "the base has to be a listed word" {
 test "the base has to keep its sounds" { expect taken_apart("dos", "D AA S").is_empty() }
 
 test "a joined word's base is listed with the same marks, or with none" {
-  expect is_joined(each("zig-zag", "zigzag"), "ed", "zig-zagged")
-  expect not is_joined(each("zig.zag", "zi-gzag", "zig-zag.", "zag"), "ed", "zig-zagged")
-  expect not is_joined("zig-zag", "ed", "zigzagged")
-  expect not is_joined("merry-goround", "s", "merry-go-rounds")
+  expect can_form(each("zig-zag", "zigzag"), "ed", "zig-zagged")
+  expect not can_form(each("zig.zag", "zi-gzag", "zig-zag.", "zag"), "ed", "zig-zagged")
+  expect not can_form("zig-zag", "ed", "zigzagged")
+  expect not can_form("merry-goround", "s", "merry-go-rounds")
 }
 
 test "a joined word's base may have its last letter changed, or marks at its ends" {
@@ -125,5 +125,5 @@ test "a joined word's base may have its last letter changed, or marks at its end
     ("jack-o'-lantern", "s", "jack-o'-lanterns"),
     ("zig-zag", "in", "zig-zaggin'"),
   )
-  expect is_joined(base, ending, word)
+  expect can_form(base, ending, word)
 }

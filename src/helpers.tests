@@ -1,5 +1,5 @@
 import ./assessment { Assessment, assess }
-import ./lessons
+import ./lessons { Lesson }
 import ./lexicon { Lexicon }
 import ./passage { Passage }
 import ./patterns { Patterns }
@@ -46,9 +46,21 @@ pub const tiny_lessons = """
   Endings: -ed doubling
   """
 
+pub data TinyCourse { patterns: Patterns, sequence: List<Lesson>, lexicon: Lexicon }
+
+pub fn TinyCourse.new(more_patterns: Str = "", more_lessons: Str = "") -> TinyCourse {
+  patterns = Patterns.parse("{tiny_patterns}\n{more_patterns}")
+  sequence = lessons.parse("{tiny_lessons}\n{more_lessons}", patterns)
+  TinyCourse { patterns, sequence, lexicon: Lexicon.parse(tiny_words) }
+}
+
+pub fn TinyCourse.passage(self, text: Str) -> Passage { Passage.new(text, @patterns, @lexicon) }
+
+pub fn TinyCourse.student(self, through: Int, sight: Str) -> Student {
+  Student { taught: lessons.taught(@sequence, through), sight_words: names(sight) }
+}
+
 pub fn assessed(text: Str, through: Int, sight: Str = "") -> Assessment {
-  tiny = Patterns.parse(tiny_patterns)
-  sequence = lessons.parse(tiny_lessons, tiny)
-  student = Student { taught: lessons.taught(sequence, through), sight_words: names(sight) }
-  assess(Passage.new(text, tiny, Lexicon.parse(tiny_words)), student, sequence)
+  tiny = TinyCourse.new()
+  assess(tiny.passage(text), tiny.student(through, sight), tiny.sequence)
 }

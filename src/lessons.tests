@@ -57,7 +57,10 @@ test "a lesson teaches just the pattern that it names, whatever ASCII name was a
   for code in 0..128 { expect_names_are_taught(Char(u8(code)), title) }
 }
 
-test "so it does with any other name, and any title" (mark: Char, colons: List<Bool>) {
+test "a lesson teaches just the pattern that it names, with any accepted name and any title" (
+  mark: Char,
+  colons: List<Bool>,
+) {
   title = "Unit" + colons.map(has_colon => if has_colon { ": c" } else { " c" }).join("")
   expect_names_are_taught(mark, title)
 }

@@ -1,13 +1,9 @@
-import ./helpers { names, tiny_lessons, tiny_patterns, tiny_words }
-import ./lexicon { Lexicon }
-import ./patterns { Patterns }
+import ./helpers { TinyCourse }
 
 // The student has had the first lesson. The last offers a second way to read tape.
 fn suggested(text: Str, sight: Str = "") -> Text? {
-  all = Patterns.parse("{tiny_patterns}\nopen-a a EY\nfinal-e e silent")
-  sequence = lessons.parse("{tiny_lessons}\nExtras: open-a final-e x", all)
-  student = Student { taught: sequence[0].teaches, sight_words: names(sight) }
-  best = try suggest(Passage.new(text, all, Lexicon.parse(tiny_words)), student, sequence)
+  tiny = TinyCourse.new("open-a a EY\nfinal-e e silent", more_lessons: "Extras: open-a final-e x")
+  best = try suggest(tiny.passage(text), tiny.student(through: 1, sight: sight), tiny.sequence)
   "{best.lesson.title} +{best.gain}: {best.words.join(" ")}"
 }
 

@@ -1,11 +1,7 @@
-import ./helpers { names, tiny_patterns, tiny_words }
-
-fn prepared(text: Str) -> Passage {
-  Passage.new(text, Patterns.parse(tiny_patterns), Lexicon.parse(tiny_words))
-}
+import ./helpers { TinyCourse, names, tiny_patterns, tiny_words }
 
 test "a repeated word has one entry, and counts each time" {
-  passage = prepared("Tap, tap the mat. TAP!")
+  passage = TinyCourse.new().passage("Tap, tap the mat. TAP!")
   expect passage.word_count == 5
   expect passage.entries.map(entry => "{entry.word.spelling} {entry.count}")
     == ["tap 3", "the 1", "mat 1"]
@@ -13,15 +9,17 @@ test "a repeated word has one entry, and counts each time" {
 
 test "decodable words and sight words are the readable ones" {
   student = Student { taught: names("m t p short-a"), sight_words: names("the") }
-  expect prepared("Pam, tap the ship. Tap the mat.").readable_count(student) == 5
+  expect TinyCourse.new().passage("Pam, tap the ship. Tap the mat.").readable_count(student) == 5
 }
 
-test "a text with no words is refused" { expect prepared(each("", " ... ")) fails NoWords {} }
+test "a text with no words is refused" {
+  expect TinyCourse.new().passage(each("", " ... ")) fails NoWords {}
+}
 
 test "no pattern lowers the count, whatever was taught before it" {
   all = ["short-a", "short-i", "sh", "long-a", "-ed", "doubling"]
   before = "m t p " + all.filter(_ => each(false, true)).join(" ")
-  passage = prepared("mat tapped tip mashed ship tape tax the Pam")
+  passage = TinyCourse.new().passage("mat tapped tip mashed ship tape tax the Pam")
   count = passage.readable_count(Student { taught: names(before) })
   for name in all {
     expect passage.readable_count(Student { taught: names("{before} {name}") }) >= count

@@ -130,6 +130,11 @@ test "the named lesson and its words agree with the model" (seed: u64) {
   expect case.assessed().suggestion.map(best => (best.number, best.gain, best.words)) == expected
 }
 
+// Reads a list such as "cake×3, jake", and leaves out the counts.
+fn printed_words(list: Str) -> List<Text> {
+  list.words().map(item => "{item.trim_suffix(",").cut_text("×").0}")
+}
+
 // Reads a report as the tutor would, and returns the obstacles that each word is printed under.
 fn printed_obstacles(text: Str) -> Map<Text, List<Text>> {
   var found = Map<Text, List<Text>>(), obstacle: Str? = none
@@ -137,9 +142,7 @@ fn printed_obstacles(text: Str) -> Map<Text, List<Text>> {
     if not line.starts_with("  ") {
       obstacle = line.strip_prefix("Obstacle: ").map(rest => rest.cut(' ').0)
     } else if obstacle is some(name) {
-      for item in line.words() {
-        found.get_or_insert(item.trim_suffix(",").cut_text("×").0, []).push(name)
-      }
+      for word in printed_words(line) { found.get_or_insert(word, []).push(name) }
     }
   }
 
@@ -244,7 +247,7 @@ test "a preview adds one section, which tells what its words would do as sight w
     return
   }
 
-  picked = items.words().map(item => "{item.trim_suffix(",").cut_text("×").0}")
+  picked = printed_words(items)
   later = Case { ..case, sight: case.sight + picked }.assessed()
   gain = (later.readable_count - found.readable_count).with_noun("word")
   share = later.readable_count * 100 / later.word_count
