@@ -21,7 +21,7 @@ pub fn with_tiny_course(scene: fn()) {
 
 const sample: [(Str, [u8])] = embed "../sample/"
 
-// This is README.md's example, as it's run from the sample's folder.
+// This judges the sample story, as README.md's first example does.
 pub const sample_command = "--course course --sight sight.txt --through 5 story.txt"
 
 pub fn with_sample(scene: fn()) { scenarios.run(main, autostart: false, files: sample, scene) }
