@@ -15,36 +15,24 @@
 12. My student is credited only with the patterns of the lessons that I named.
 
 ## Other rules
-- A sight word that's missing from the pronunciation list is unknown until it's added.
 - A word that taught patterns spell out in full needs no ending's lesson. So "cats" doesn't wait for -s, and "named" is decodable with Magic e, before drop-e is taught, unless a condition keeps a_e to a word's end.
-- A word with two pronunciations, like "live", is decodable if either is. The report names such words, for the tutor to check, and the band may still be ready.
-- Every count is of running words, so repeats count.
 - & @ % ‰ ° §, currency signs and mathematical signs count as letters, so "&" and "$5" are words, and are unknown unless they're listed. Emoji and # * / < > | ~ are passed over.
 - A listed joined word isn't found inside a longer one. So an unlisted "big-T-shirt" is big, t and shirt, even if "t-shirt" is listed.
-- At a wrap, a lost letter and a sign such as & are letters, and a digit isn't. Invisible characters are passed over, even a soft hyphen beside the hyphen. A page break ends a line, so one that follows a line break leaves a blank line.
+- At a wrap, a lost letter and a sign such as & are letters, and a digit isn't. Invisible characters are passed over, even a soft hyphen beside the hyphen. A page break ends a line, as a line break does.
 - An apostrophe between a letter and a wrap's hyphen counts as a letter, so "jack-o'-" and "lantern" are wrapped. One that begins the next line doesn't, so "rock-" and "'n'-roll" aren't.
 - In a sight file, comments come off before wraps are looked for, so a hyphen that ends a comment wraps nothing.
 - If a word is wrapped twice or more, and is listed with several choices of those hyphens, the one with the most wins, and then the one that's listed first.
-- The words of a condition, and those in brackets, are in lower case, as `silent` is. A line's conditions begin at the first `when` after its spelling, so a pattern may be named or spelled "when". Without that word, the rest of the line is sounds.
-- A choice can't be `when`, `not`, `before` or `after` in capitals either.
+- The words of a condition, and those in brackets, are in lower case, as `silent` is, but a choice can't be `when`, `not`, `before` or `after` in capitals either. A line's conditions begin at the first `when` after its spelling, so a pattern may be named or spelled "when". Without that word, the rest of the line is sounds.
 - An accented letter is neither a `[vowel]` nor a `[consonant]`.
 - A pattern's own letters may still lie on both sides of a hyphen or a period. Only its conditions stop there.
-- Conditions ignore an apostrophe at a base's end, as they do at a word's.
-- An apostrophe beside a hyphen is inside the joined word, where it needs a pattern too. So the o of "jack-o'-lantern" is before `'[end]`, and not before `[end]`.
+- Conditions ignore an apostrophe at a base's end. One beside a hyphen is inside the joined word, where it needs a pattern too. So the o of "jack-o'-lantern" is before `'[end]`, and not before `[end]`.
 - A base keeps the word's marks in the same places. So conditions see "rac-e" in a listed "rac-ing", and its c isn't before e.
 - A word is out of place only if none of its pronunciations has a reading whose conditions hold, taught or not, and it isn't known by sight. A split pattern and the one in its gap count as two patterns.
 - Case is ignored, and curly apostrophes and stand-ins such as ´ count as straight ones. A numeral is a word, so it's unknown unless it's listed, and a comma or a colon parts two, as in 1,000.
-- A character that stands for a lost letter, such as U+FFFD or a PDF's private ligature, stays in its word, which is then unknown unless it's listed with that character. A control character stands for one only in a passage or a sight file, and not in the course.
 - An apostrophe inside a word is a letter that some pattern has to account for, such as the ending -'s. One at either end needs no pattern, and nor does a hyphen or a period.
 - A dash or an ellipsis never joins words. In a passage, a period beside a hyphen parts them too, as in "a.m.-p.m.", unless the whole is listed. Among the sight words, that unlisted whole counts for nothing.
-- A final 0, 1 or 2 on an ARPAbet vowel in capitals, as in EY1, is stress, and is ignored. Any other sound is taken as written, so oo1 and oo2 are two sounds.
-- A split pattern's gap holds exactly one plain pattern, so "paste" needs a pattern for st.
 - Endings can be stacked, as in "helpers". Each base has to keep its listed sounds. In a joined word, some bases may be listed with the marks and others without.
 - A consonant is doubled, or an e dropped, only before an ending that begins with a, e, i, o, u or y. The consonants are the other letters from a to z. Any final y may become i, before any ending.
-- A pattern that's named `doubling`, `drop-e` or `y-to-i` is refused.
-- A sight word that can be sounded out is counted as decodable. Knowing "want" by sight doesn't make "wants" readable.
 - A name counts at the first lesson that has it, and a name in no lesson comes after every lesson. Among readings that open equally soon, any may give the obstacles.
-- A word is listed under each of its obstacles, so their counts overlap.
-- Each lesson is tried by itself on top of what's been taught, without the lessons before it. The earliest wins a tie.
-- An unknown word is never picked to preview, since knowing it by sight wouldn't make it readable. So a passage that isn't ready may have no word to preview.
+- A control character in the course stands for no lost letter. One in a pattern's name or a lesson's title is printed as U+FFFD.
 - A course's file can't be a link to one outside its folder.
