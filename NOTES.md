@@ -31,8 +31,8 @@
 - Case is ignored, and curly apostrophes and stand-ins such as ´ count as straight ones. A numeral is a word, so it's unknown unless it's listed, and a comma or a colon parts two, as in 1,000.
 - An apostrophe inside a word is a letter that some pattern has to account for, such as the ending -'s. One at either end needs no pattern, and nor does a hyphen or a period.
 - A dash or an ellipsis never joins words. In a passage, a period beside a hyphen parts them too, as in "a.m.-p.m.", unless the whole is listed. Among the sight words, that unlisted whole counts for nothing.
-- Endings can be stacked, as in "helpers". Each base has to keep its listed sounds. In a joined word, some bases may be listed with the marks and others without.
-- A consonant is doubled, or an e dropped, only before an ending that begins with a, e, i, o, u or y. The consonants are the other letters from a to z. Any final y may become i, before any ending.
-- A name counts at the first lesson that has it, and a name in no lesson comes after every lesson. Among readings that open equally soon, any may give the obstacles.
+- Endings can be stacked, as in "helpers". In a joined word, some bases may be listed with the marks and others without.
+- Any letter from a to z but a, e, i, o, u and y may be doubled. Any final y may become i, before any ending.
+- A name counts at the first lesson that has it, and a name in no lesson comes after every lesson.
 - A control character in the course stands for no lost letter. One in a pattern's name or a lesson's title is printed as U+FFFD.
 - A course's file can't be a link to one outside its folder.
